@@ -1,0 +1,22 @@
+{
+  "departments": {
+    "lights": {"house": "full", "wash": "off"},
+    "sound": {"track": "none"},
+    "scenery": {"ship": "out", "trap": "shut"}
+  },
+  "scenes": [
+    {"name": "storm", "cues": [
+      {"name": "1", "set": {"lights": {"house": "off", "wash": "blue"}}},
+      {"name": "2", "set": {"sound": {"track": "gale"}, "scenery": {"ship": "in"}}},
+      {"name": "3", "set": {"lights": {"wash": "lightning"}}},
+      {"name": "4", "set": {"sound": {"track": "thunder"}}}
+    ]},
+    {"name": "island", "cues": [
+      {"name": "5", "set": {"lights": {"wash": "amber"}, "sound": {"track": "surf"}}},
+      {"name": "6", "set": {"scenery": {"ship": "out"}}}
+    ]},
+    {"name": "cave", "cues": [
+      {"name": "7", "set": {"lights": {"wash": "green"}, "scenery": {"trap": "open"}}}
+    ]}
+  ]
+}

@@ -1,0 +1,53 @@
+// cuelights --listen HOST:PORT --sheets FOLDER
+//
+// A broker that carries a stage manager's standby and go signals to the departments in each cue.
+import cli
+import io
+import net
+import tasks
+import server/config
+import server/listener
+import ./broker { Shared }
+import ./sheet { Sheet, Word }
+import ./talk
+
+data Options is cli.Cli {
+  listen: net.Address,  // where clients connect
+  sheets: cli.File,     // a folder with a cue sheet, NAME.json, for each production
+}
+
+// Returns the sheets by production.
+fn load_sheets(folder: Path) -> Map<Word, Sheet> {
+  var sheets = Map<Word, Sheet>()
+  for file in io.list_names(folder) {
+    if file.starts_with(".") { continue }  // Editors keep their own files beside a sheet.
+    name = file.strip_suffix(".json") else continue
+    production =
+      Word.of(name) else fail config.exit_error(2, "{file}: a production's name has to be one word")
+
+    source = io.read("{folder}/{file}")
+    sheets[production] = sheet.parse(source) catch e {
+      fail config.exit_error(2, "{file}: {e.problem}")
+    }
+  }
+
+  if sheets.is_empty() { fail config.exit_error(2, "{folder} has no cue sheets") }
+  sheets
+}
+
+// The exit code is 2 for a bad option or cue sheet, and 1 for any other failure.
+fn main() {
+  options = cli.read<Options>("cuelights")
+  sheets = load_sheets(options.sheets.path())
+  with Shared = broker.new(sheets) {
+    has_listened = listener.serve(
+      options.listen.host,
+      options.listen.port,
+      talk.options,
+      port => Console.line("listening on {options.listen.line_with_port(port)}"),
+      connection => talk.handle_connection(edit connection),
+      talk.send_goodbye,
+    )
+    if not has_listened { tasks.quit(1) }
+  }
+}

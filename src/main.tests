@@ -1,0 +1,87 @@
+// These tests run the real main on a simulated network and clock.
+import server/scenarios { checkpoint, run_command, send_sigterm, wait, write_bytes }
+
+with scenarios
+
+const tempest: [u8] = embed "../sheets/tempest.json"
+
+// Both productions have the same sheet, so a signal that went to the wrong one would be noticed.
+fn with_broker(scenario: fn()) {
+  scenarios.run(
+    main,
+    settings: ["--listen", "127.0.0.1:8090", "--sheets", "sheets"],
+    files: [("sheets/tempest.json", tempest), ("sheets/tour.json", tempest)],
+    scenario,
+  )
+}
+
+// Sends a line on the named connection, which stays open, and returns the lines that arrive.
+fn send(connection: Str, line: Str) -> List<Text> { exchange(connection, "{line}\n") }
+
+fn receive(connection: Str) -> List<Text> { exchange(connection, "") }
+
+fn exchange(connection: Str, text: Str) -> List<Text> {
+  write_bytes(connection, text, 50ms).bytes().utf8_lossy().lines().map(line => copy line)
+}
+
+fn join(connection: Str, role: Str, production: Str = "tempest") -> List<Text> {
+  send(connection, "join {production} {role}")
+}
+
+// ## Starting, joining and stopping
+
+test "a bad cue sheet stops the broker from starting" {
+  files: [(Str, [u8])] = [
+    ("bad/hamlet.json", `{"departments": {"manager": {}}, "scenes": []}`),
+    ("bad/tempest.json", tempest),
+    ("none/notes.txt", ""),
+  ]
+  scenarios.run(main, autostart: false, files: files, () => {
+    bad = run_command("--listen 127.0.0.1:8090 --sheets bad")
+    expect bad.exit_code == 2
+    expect bad.stderr.contains("hamlet.json") and bad.stderr.contains("can't be called manager")
+
+    empty = run_command("--listen 127.0.0.1:8090 --sheets none")
+    expect empty.exit_code == 2 and empty.stderr.contains("has no cue sheets")
+  })
+}
+
+test "a connection is closed unless its first line joins a production" {
+  (line, answer) = each(
+    ("go 1", "ERR join_first"),
+    ("join hamlet lights", "ERR no_such_production"),
+    ("join tempest pyro", "ERR no_such_department"),
+  )
+  with_broker(() => {
+    reply = write_bytes("stranger", "{line}\n", 1s)
+    expect reply.bytes() == "{answer}\n" and reply.is_closed()
+  })
+}
+
+test "neither a long silence nor a typing mistake disconnects the crew" {
+  with_broker(() => {
+    expect join("lights", "lights") == ["OK"]
+    wait(3h, jumps: 10)
+    expect send("lights", "raedy") == ["ERR bad_command"]
+    expect send("lights", "raedy") == ["ERR bad_command"]
+  })
+}
+
+test "a line that's too long ends the connection" {
+  with_broker(() => {
+    _ = join("lights", "lights")
+    reply = write_bytes("lights", "x".repeat(2000), 1s)
+    expect reply.bytes() == "BYE line_too_long\n" and reply.is_closed()
+  })
+}
+
+test "a shutdown tells the crew, and doesn't wait for them" {
+  with_broker(() => {
+    _ = join("lights", "lights")
+    since = checkpoint()
+    send_sigterm()
+    expect since.exit_codes() == [0]
+    expect checkpoint().at - since.at < 3000
+    expect receive("lights") == ["BYE shutting_down"]
+  })
+}

@@ -1,0 +1,84 @@
+// A production's cue sheet: its departments, and its scenes with their cues.
+import json { Json }
+
+const max_word_size = 200  // in bytes, so that any command fits on one line
+
+// The stage manager joins under this name, so no department can have it.
+pub const manager_name = "manager"
+
+// A name or a value. The protocol separates these with spaces, `=` and `,`.
+pub type Word = Text
+  where is_word(it), "must be 1 to 200 bytes, with no space, control character, = or ,"
+
+fn is_word(text: Str) -> Bool {
+  1 <= text.size <= max_word_size
+    and text.chars.all(c => not (c.is_space() or c.is_unsafe_to_print() or c is '=' | ','))
+}
+
+// Values for some of one department's settings, by name.
+pub type Settings = Map<Word, Word>
+
+pub data Cue {
+  name: Word,
+  changes: Map<Word, Settings>,  // by department
+}
+
+pub Cue is Json { changes as "set" }
+
+pub data Scene is Json { name: Word, cues: List<Cue> }
+
+data SheetFile is Json { departments: Map<Word, Settings>, scenes: List<Scene> }
+
+pub type Sheet {
+  // Each department, with all of its settings as they are before the first cue.
+  pub readonly departments: Map<Word, Settings>,
+  pub readonly scenes: List<Scene>,
+  pub readonly cues: Map<Word, Frozen<Cue>>,  // The scenes' cues again, by name and in order.
+}
+
+pub data BadSheet { problem: Text }
+
+pub fn parse(source: [u8]) -> Sheet fails BadSheet {
+  file = json.decode_strict<SheetFile>(source) catch e { fail BadSheet { problem: "{e}" } }
+  Sheet.new(file.departments, file.scenes)
+}
+
+pub fn Sheet.new(take departments: Map<Word, Settings>, take scenes: List<Scene>) -> Sheet
+    fails BadSheet {
+  if departments.has(manager_name) {
+    fail BadSheet { problem: "a department can't be called {manager_name}" }
+  }
+
+  var scene_names = Set<Word>(), cues = Map<Word, Frozen<Cue>>()
+  for scene in scenes {
+    if not scene_names.add(scene.name) {
+      fail BadSheet { problem: "two scenes are called {scene.name}" }
+    }
+
+    for cue in scene.cues {
+      if cues.has(cue.name) { fail BadSheet { problem: "two cues are called {cue.name}" } }
+      check_changes(cue, departments)
+      cues[cue.name] = Frozen.of(cue)
+    }
+  }
+
+  Sheet { departments, scenes, cues }
+}
+
+// Every setting needs an opening value, or a jump back couldn't undo a later cue.
+fn check_changes(cue: Cue, departments: Map<Word, Settings>) fails BadSheet {
+  if cue.changes.is_empty() {
+    fail BadSheet { problem: "cue {cue.name} has no departments" }
+  }
+
+  for department, changes in cue.changes {
+    opening = departments.get(department)
+      else fail BadSheet { problem: "cue {cue.name} has the unknown department {department}" }
+
+    for setting, _ in changes {
+      if not opening.has(setting) {
+        fail BadSheet { problem: "cue {cue.name} sets {setting}, which {department} doesn't have" }
+      }
+    }
+  }
+}

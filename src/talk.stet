@@ -1,0 +1,52 @@
+// Handles one connection, whose first line says who it is.
+import net
+import shared_state
+import server/listener
+import ./broker { Shared }
+import ./protocol
+import ./show { ClientId }
+
+const max_line_size = 1024
+
+pub const options: listener.Options = listener.Options {
+  files_per_connection: 0,
+  shutdown_timeout: 4s,
+}
+
+// However the connection ends, even in a panic, its Member is dropped and so leaves the show.
+unique type Member { production: Text, client: ClientId } cleanup leave(production, client)
+
+fn leave(production: Str, client: ClientId) {
+  shared_state.change(Shared, (broker, _) => broker.leave(production, client))
+}
+
+pub fn handle_connection(edit connection: listener.Connection) {
+  connection.mark_idle()
+  join = protocol.parse_join(connection.read_line(max_line_size))
+    else return connection.send("ERR join_first\n")
+
+  client = shared_state.change(
+    Shared,
+    (broker, _) => broker.join(join.production, join.role),
+  ) catch refusal {
+    return connection.send(protocol.refusal_line(refusal))
+  }
+
+  _member = Member { production: join.production, client }
+  connection.send("OK\n")
+  connection.idle_timeout = forever  // An operator may have nothing to say for a whole act.
+  loop {
+    connection.mark_idle()
+    _ = connection.read_line(max_line_size)
+    connection.send("ERR bad_command\n")
+  }
+}
+
+pub fn send_goodbye(socket: net.Conn, reason: listener.EndReason) {
+  match reason {
+    :full => _ = Net.write(socket, "BYE full\n")
+    :draining => _ = Net.write(socket, "BYE shutting_down\n")
+    :too_long => _ = Net.write(socket, "BYE line_too_long\n")
+    :idle | :stopped(_) | :closed | :aborted => {}
+  }
+}
