@@ -1,17 +1,30 @@
-// The state that all connections share. A change runs on a draft, so a command that's refused
-// leaves everything as it was.
-import shared_state { SharedState, Table, Visitor }
+// The state that all connections share: each production's show, and each client's outbox. A change
+// to a show fills the outboxes in the same step, so everyone hears of events in the same order.
+import shared_state { SharedState, Table, Tx, Visitor }
+import tasks
+import ./commands { Command }
+import ./events { Role }
+import ./protocol
 import ./sheet { Sheet, Word }
-import ./show { ClientId, Refusal, Role, Show }
+import ./show { ClientId, Refusal, Show }
+
+const outbox_filled = tasks.Notify.new()
 
 pub shared port Shared = SharedState<Broker>
 
+// What a client has yet to be sent.
+pub data Outbox { text: Text = "" }
+
 pub type Broker {
   shows: Table<Text, Show> = Table(),  // by production
+  outboxes: Table<ClientId, Outbox> = Table(),
   clients_joined: Int = 0,
 }
 
-fn Broker.visit_tables(edit self, edit visitor: Visitor) { @shows.visit(edit visitor) }
+fn Broker.visit_tables(edit self, edit visitor: Visitor) {
+  @shows.visit(edit visitor)
+  @outboxes.visit(edit visitor)
+}
 
 pub fn new(sheets: Map<Word, Sheet>) -> SharedState<Broker> {
   var broker = Broker {}
@@ -20,15 +33,52 @@ pub fn new(sheets: Map<Word, Sheet>) -> SharedState<Broker> {
   shared_state.new(broker, Broker.visit_tables)
 }
 
+// ## Changing a show
+
 // Returns an id that no other connection has had.
 pub fn Broker.join(edit self, production: Str, role: Role) -> ClientId fails Refusal {
   edit show = @shows.get_to_edit(production) else fail Refusal.no_such_production
   @clients_joined += 1
   client = ClientId(@clients_joined)
   show.join(client, role)
+  @outboxes.put(client, Outbox { text: "OK\n" })
   client
 }
 
 pub fn Broker.leave(edit self, production: Str, client: ClientId) {
   @shows.at_to_edit(production).leave(client)
+  @outboxes.remove(client)
+}
+
+pub fn Broker.run(edit self, edit tx: Tx, production: Str, client: ClientId, command: Command) {
+  commands.run(edit @shows.at_to_edit(production), client, command) catch refusal {
+    return @tell(edit tx, client, protocol.refusal_line(refusal))
+  }
+
+  @announce(edit tx, production)
+  @tell(edit tx, client, "OK\n")
+}
+
+// Tells a production's crew what has happened since the last call.
+fn Broker.announce(edit self, edit tx: Tx, production: Str) {
+  events = @shows.at_to_edit(production).take_events()
+  for client, role in copy @shows.at(production).crew {
+    @tell(edit tx, client, protocol.event_lines(events, role))
+  }
+}
+
+// ## Outboxes
+
+pub fn Broker.tell(edit self, edit tx: Tx, client: ClientId, lines: Str) {
+  if lines.is_empty() { return }
+  @outboxes.at_to_edit(client).text.add(lines)
+  tx.wake_all(outbox_notify(client))
+}
+
+pub fn outbox_notify(client: ClientId) -> tasks.Notify { outbox_filled.derive(Int(client)) }
+
+pub fn Broker.has_output(self, client: ClientId) -> Bool { @outboxes.at(client).text != "" }
+
+pub fn Broker.take_outbox(edit self, client: ClientId) -> Outbox {
+  replace(edit @outboxes.at_to_edit(client), Outbox {})
 }

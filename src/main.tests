@@ -1,4 +1,5 @@
 // These tests run the real main on a simulated network and clock.
+import tasks
 import server/scenarios { checkpoint, run_command, send_sigterm, wait, write_bytes }
 
 with scenarios
@@ -26,6 +27,15 @@ fn exchange(connection: Str, text: Str) -> List<Text> {
 
 fn join(connection: Str, role: Str, production: Str = "tempest") -> List<Text> {
   send(connection, "join {production} {role}")
+}
+
+// Joins the manager and each department, on connections of those names.
+fn with_crew(scenario: fn()) {
+  with_broker(() => {
+    for role in ["lights", "sound", "scenery", "manager"] { _ = join(role, role) }
+
+    scenario()
+  })
 }
 
 // ## Starting, joining and stopping
@@ -83,5 +93,62 @@ test "a shutdown tells the crew, and doesn't wait for them" {
     expect since.exit_codes() == [0]
     expect checkpoint().at - since.at < 3000
     expect receive("lights") == ["BYE shutting_down"]
+  })
+}
+
+// ## Standby and go
+
+test "standby and go reach the departments in the cue, each with its own changes" {
+  with_crew(() => {
+    _ = join("spare", "lights")
+    _ = join("touring", "lights", production: "tour")
+    expect send("manager", "standby 5") == ["STANDBY 5 1", "OK"]
+    expect send("manager", "go 5") == ["GO 5", "OK"]
+
+    expect receive("lights") == ["STANDBY 5 1 wash=amber", "GO 5 wash=amber"]
+    expect receive("spare") == ["STANDBY 5 1 wash=amber", "GO 5 wash=amber"]
+    expect receive("sound") == ["STANDBY 5 1 track=surf", "GO 5 track=surf"]
+    expect receive("scenery") == []
+    expect receive("touring") == []
+  })
+}
+
+test "a cue goes once for each standby" {
+  with_crew(() => {
+    expect send("manager", "go 1") == ["ERR not_on_standby"]
+    expect send("manager", "go 99") == ["ERR no_such_cue"]
+    expect send("manager", "standby 99") == ["ERR no_such_cue"]
+    expect send("manager", "standby 1\nstandby 1")
+      == ["STANDBY 1 1", "OK", "ERR already_on_standby"]
+    expect send("manager", "go 1\ngo 1") == ["GO 1", "OK", "ERR not_on_standby"]
+    expect send("manager", "standby 1\ngo 1") == ["STANDBY 1 2", "OK", "GO 1", "OK"]
+  })
+}
+
+test "a canceled cue can't go" {
+  with_crew(() => {
+    _ = send("manager", "standby 6")
+    expect send("manager", "cancel 6") == ["CANCEL 6", "OK"]
+    expect send("manager", "go 6") == ["ERR not_on_standby"]
+    expect receive("scenery") == ["STANDBY 6 1 ship=out", "CANCEL 6"]
+  })
+}
+
+test "only the manager calls cues" {
+  with_crew(() => {
+    _ = send("manager", "standby 6")
+    expect send("lights", each("standby 1", "go 6", "cancel 6")) == ["ERR not_allowed"]
+    expect receive("manager") == []
+  })
+}
+
+test "a cue goes once when several managers call it together" {
+  with_crew(() => {
+    for i in 0..3 { _ = join("deputy-{i}", "manager") }
+
+    _ = send("manager", "standby 6")
+    replies = simulate(only: [], () => tasks.map_index(3, i => send("deputy-{i}", "go 6")))
+    expect replies.count(lines => lines.has("OK")) == 1
+    expect receive("scenery") == ["STANDBY 6 1 ship=out", "GO 6 ship=out"]
   })
 }

@@ -1,6 +1,10 @@
 // The lines that clients send and receive. README.md describes them.
-import ./sheet { Word }
-import ./show { Refusal, Role }
+import ./commands { Command }
+import ./events { Event, Role }
+import ./sheet { Cue, Settings, Word }
+import ./show { Refusal }
+
+// ## From clients
 
 pub data Join { production: Text, role: Role }
 
@@ -13,4 +17,44 @@ fn parse_role(name: Str) -> Role? {
   if name == sheet.manager_name { :manager } else { :operator(try Word.of(name)) }
 }
 
+pub fn parse_command(line: [u8]) -> Command? {
+  match (try line.utf8()).words().list() {
+    ["standby", cue] => :standby(try Word.of(cue))
+    ["go", cue] => :go(try Word.of(cue))
+    ["cancel", cue] => :cancel(try Word.of(cue))
+    else => none
+  }
+}
+
+// ## To clients
+
 pub fn refusal_line(refusal: Refusal) -> Text { "ERR {refusal.name}\n" }
+
+// The lines that tell someone in this role of the events that are for them.
+pub fn event_lines(events: [Event], role: Role) -> Text {
+  var lines = ""
+  for event in events {
+    if event.is_for(role) { lines.add("{event_line(event, role)}\n") }
+  }
+
+  lines
+}
+
+fn event_line(event: Event, role: Role) -> Text {
+  match event {
+    :standby(cue, call) => "STANDBY {cue.name} {Int(call)}{own_changes(cue, role)}"
+    :go(cue) => "GO {cue.name}{own_changes(cue, role)}"
+    :cancel(cue) => "CANCEL {cue.name}"
+  }
+}
+
+fn own_changes(cue: Cue, role: Role) -> Text {
+  match role {
+    :manager => ""
+    :operator(department) => assignments(cue.changes[department])
+  }
+}
+
+fn assignments(settings: Settings) -> Text {
+  settings.map((name, value) => " {name}={value}").join("")
+}

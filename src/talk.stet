@@ -32,13 +32,27 @@ pub fn handle_connection(edit connection: listener.Connection) {
     return connection.send(protocol.refusal_line(refusal))
   }
 
-  _member = Member { production: join.production, client }
-  connection.send("OK\n")
+  serve_member(edit connection, Member { production: join.production, client })
+}
+
+// Replies go through the outbox too, which keeps them in order with the signals.
+fn serve_member(edit connection: listener.Connection, member: Member) {
+  client = member.client
   connection.idle_timeout = forever  // An operator may have nothing to say for a whole act.
   loop {
+    outbox = shared_state.change(Shared, (broker, _) => broker.take_outbox(client))
+    connection.send(outbox.text)
     connection.mark_idle()
-    _ = connection.read_line(max_line_size)
-    connection.send("ERR bad_command\n")
+    line = connection.read_line_or(
+      max_line_size,
+      broker.outbox_notify(client),
+      () => shared_state.read(Shared, broker => broker.has_output(client)),
+    ) else continue
+
+    shared_state.change(Shared, (broker, tx) => match protocol.parse_command(line) {
+      some(command) => broker.run(edit tx, member.production, client, command)
+      none => broker.tell(edit tx, client, "ERR bad_command\n")
+    })
   }
 }
 
