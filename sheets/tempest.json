@@ -7,7 +7,8 @@
   "scenes": [
     {"name": "storm", "cues": [
       {"name": "1", "set": {"lights": {"house": "off", "wash": "blue"}}},
-      {"name": "2", "set": {"sound": {"track": "gale"}, "scenery": {"ship": "in"}}},
+      {"name": "2", "confirm": true,
+        "set": {"sound": {"track": "gale"}, "scenery": {"ship": "in"}}},
       {"name": "3", "set": {"lights": {"wash": "lightning"}}},
       {"name": "4", "set": {"sound": {"track": "thunder"}}}
     ]},
@@ -16,7 +17,8 @@
       {"name": "6", "set": {"scenery": {"ship": "out"}}}
     ]},
     {"name": "cave", "cues": [
-      {"name": "7", "set": {"lights": {"wash": "green"}, "scenery": {"trap": "open"}}}
+      {"name": "7", "confirm": true,
+        "set": {"lights": {"wash": "green"}, "scenery": {"trap": "open"}}}
     ]}
   ]
 }

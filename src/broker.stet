@@ -45,9 +45,10 @@ pub fn Broker.join(edit self, production: Str, role: Role) -> ClientId fails Ref
   client
 }
 
-pub fn Broker.leave(edit self, production: Str, client: ClientId) {
+pub fn Broker.leave(edit self, edit tx: Tx, production: Str, client: ClientId) {
   @shows.at_to_edit(production).leave(client)
   @outboxes.remove(client)
+  @announce(edit tx, production)
 }
 
 pub fn Broker.run(edit self, edit tx: Tx, production: Str, client: ClientId, command: Command) {

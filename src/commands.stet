@@ -1,14 +1,22 @@
 // What a client can ask of its show, and who may ask it.
+import ./events { Call }
 import ./sheet { Word }
 import ./show { ClientId, Refusal, Show }
 
-pub type Command = standby(cue: Word) | go(cue: Word) | cancel(cue: Word)
+pub type Command =
+  | standby(cue: Word)
+  | go(cue: Word)
+  | cancel(cue: Word)
+  | ready(cue: Word, call: Call)
+  | unready(cue: Word)
 
 pub fn run(edit show: Show, client: ClientId, command: Command) fails Refusal {
-  if show.crew.get(client) != :manager { fail Refusal.not_allowed }
-  match command {
-    :standby(cue) => show.stand_by(cue)
-    :go(cue) => show.go(cue)
-    :cancel(cue) => show.cancel(cue)
+  match (show.crew[client], command) {
+    (:manager, :standby(cue)) => show.stand_by(cue)
+    (:manager, :go(cue)) => show.go(cue)
+    (:manager, :cancel(cue)) => show.cancel(cue)
+    (:operator(_), :ready(cue, call)) => show.mark_ready(client, cue, call)
+    (:operator(_), :unready(cue)) => show.withdraw_ready(client, cue)
+    else => fail Refusal.not_allowed
   }
 }

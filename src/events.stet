@@ -3,17 +3,20 @@ import ./sheet { Cue, Word }
 
 pub type Role = manager | operator(department: Word)
 
-// Each standby gets a new call number.
+// Each standby gets a new call number, which a ready has to repeat. So a ready that's still on its
+// way when a standby is withdrawn can't count for the next one.
 pub type Call = distinct Int
 
 pub type Event =
   | standby(cue: Frozen<Cue>, call: Call)
   | go(cue: Frozen<Cue>)
   | cancel(cue: Frozen<Cue>)
+  | readiness(cue: Frozen<Cue>, ready: List<Word>)  // Those of its departments that are ready.
 
 pub fn Event.is_for(self, role: Role) -> Bool {
   :operator(department) = role else return true
   match self {
     :standby(cue, _) | :go(cue) | :cancel(cue) => cue.changes.has(department)
+    :readiness(_, _) => false
   }
 }

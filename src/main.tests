@@ -1,6 +1,6 @@
 // These tests run the real main on a simulated network and clock.
 import tasks
-import server/scenarios { checkpoint, run_command, send_sigterm, wait, write_bytes }
+import server/scenarios { checkpoint, close, run_command, send_sigterm, wait, write_bytes }
 
 with scenarios
 
@@ -150,5 +150,85 @@ test "a cue goes once when several managers call it together" {
     replies = simulate(only: [], () => tasks.map_index(3, i => send("deputy-{i}", "go 6")))
     expect replies.count(lines => lines.has("OK")) == 1
     expect receive("scenery") == ["STANDBY 6 1 ship=out", "GO 6 ship=out"]
+  })
+}
+
+// ## Readiness
+
+test "a cue that needs confirmation waits for each of its departments" {
+  with_crew(() => {
+    _ = send("manager", "standby 2")
+    expect send("manager", "go 2") == ["ERR not_ready"]
+    expect send("sound", "ready 2 1") == ["STANDBY 2 1 track=gale", "OK"]
+    expect send("manager", "go 2") == ["BOARD 2 ready=sound waiting=scenery", "ERR not_ready"]
+    expect send("scenery", "ready 2 1") == ["STANDBY 2 1 ship=in", "OK"]
+    expect send("manager", "go 2") == ["BOARD 2 ready=sound,scenery waiting=", "GO 2", "OK"]
+    expect receive("scenery") == ["GO 2 ship=in"]
+  })
+}
+
+// Puts cue 2 on standby as call 1, with both of its departments ready and nothing left to read.
+fn confirm_cue_2() {
+  _ = send("manager", "standby 2")
+  _ = send("sound", "ready 2 1")
+  _ = send("scenery", "ready 2 1")
+  _ = receive("manager")
+}
+
+test "an operator can take a ready back" {
+  with_crew(() => {
+    confirm_cue_2()
+    expect send("scenery", "unready 2") == ["OK"]
+    expect send("manager", "go 2") == ["BOARD 2 ready=sound waiting=scenery", "ERR not_ready"]
+  })
+}
+
+test "disconnecting withdraws a ready, and coming back doesn't restore it" {
+  with_crew(() => {
+    confirm_cue_2()
+    close("scenery")
+    expect receive("manager") == ["BOARD 2 ready=sound waiting=scenery"]
+    _ = join("scenery", "scenery")
+    expect send("manager", "go 2") == ["ERR not_ready"]
+  })
+}
+
+test "disconnecting leaves a colleague's ready alone" {
+  with_crew(() => {
+    confirm_cue_2()
+    _ = join("spare", "scenery")
+    _ = send("spare", "ready 2 1")
+    close("scenery")
+    _ = receive("manager")
+    expect send("manager", "go 2").has("GO 2")
+  })
+}
+
+test "a ready for an earlier standby doesn't count for a new one" {
+  with_crew(() => {
+    confirm_cue_2()
+    _ = send("manager", each("cancel 2", "go 2"))
+    expect send("manager", "standby 2\ngo 2") == ["STANDBY 2 2", "OK", "ERR not_ready"]
+    expect send("scenery", "ready 2 1").last() == "ERR stale_call"
+    expect receive("manager") == []
+  })
+}
+
+test "nobody answers early, or for another department" {
+  with_crew(() => {
+    expect send("sound", "ready 2 1") == ["ERR not_on_standby"]
+    _ = send("manager", "standby 2")
+    expect send("lights", "ready 2 1") == ["ERR not_your_cue"]
+    expect send("manager", "ready 2 1") == ["ERR not_allowed"]
+  })
+}
+
+test "when a go races with an unready, only one of them succeeds" {
+  with_crew(() => {
+    confirm_cue_2()
+    lines = [("manager", "go 2"), ("scenery", "unready 2")]
+    replies = simulate(only: [], () => tasks.map(lines, ((who, line)) => send(who, line)))
+    expect replies.count(reply => reply.has("OK")) == 1
+    expect replies[0].has("GO 2") == replies[1].has("GO 2 ship=in")
   })
 }

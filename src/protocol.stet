@@ -1,6 +1,6 @@
 // The lines that clients send and receive. README.md describes them.
 import ./commands { Command }
-import ./events { Event, Role }
+import ./events { Call, Event, Role }
 import ./sheet { Cue, Settings, Word }
 import ./show { Refusal }
 
@@ -22,6 +22,8 @@ pub fn parse_command(line: [u8]) -> Command? {
     ["standby", cue] => :standby(try Word.of(cue))
     ["go", cue] => :go(try Word.of(cue))
     ["cancel", cue] => :cancel(try Word.of(cue))
+    ["ready", cue, call] => :ready(try Word.of(cue), Call(try call.to_int()))
+    ["unready", cue] => :unready(try Word.of(cue))
     else => none
   }
 }
@@ -45,6 +47,10 @@ fn event_line(event: Event, role: Role) -> Text {
     :standby(cue, call) => "STANDBY {cue.name} {Int(call)}{own_changes(cue, role)}"
     :go(cue) => "GO {cue.name}{own_changes(cue, role)}"
     :cancel(cue) => "CANCEL {cue.name}"
+    :readiness(cue, ready) => {
+      waiting = cue.changes.keys().filter(department => not ready.has(department))
+      "BOARD {cue.name} ready={ready.join(",")} waiting={waiting.join(",")}"
+    }
   }
 }
 

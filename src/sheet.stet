@@ -21,9 +21,13 @@ pub type Settings = Map<Word, Word>
 pub data Cue {
   name: Word,
   changes: Map<Word, Settings>,  // by department
+  needs_confirmation: Bool = false,
 }
 
-pub Cue is Json { changes as "set" }
+pub Cue is Json {
+  changes as "set"
+  needs_confirmation as "confirm"
+}
 
 pub data Scene is Json { name: Word, cues: List<Cue> }
 

@@ -49,5 +49,5 @@ test "a value can't pass for more of the protocol" {
 
 test "a misspelled field isn't ignored" {
   expect problem_with_cues(`{"name": "1", "confrim": true, "set": {"lights": {}}}`)
-    == `"scenes[0].cues[0]": line 1: the name at column 94 isn't allowed here`
+    == `"scenes[0].cues[0]": line 1: confrim isn't allowed here. Did you mean confirm?`
 }

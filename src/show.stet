@@ -11,9 +11,16 @@ pub type Refusal =
   | not_allowed
   | already_on_standby
   | not_on_standby
+  | not_your_cue
+  | stale_call
+  | not_ready
 
 // A cue that's pending: its departments have been warned, and it has yet to go.
-pub data Standby { cue: Frozen<Cue>, call: Call }
+pub data Standby {
+  cue: Frozen<Cue>,
+  call: Call,
+  ready: Set<ClientId> = Set(),  // The operators who have answered this call.
+}
 
 pub type Show {
   pub readonly sheet: Frozen<Sheet>,
@@ -39,7 +46,48 @@ pub fn Show.join(edit self, client: ClientId, role: Role) fails Refusal {
   @crew[client] = role
 }
 
-pub fn Show.leave(edit self, client: ClientId) { @crew.swap_remove(client) }
+pub fn Show.leave(edit self, client: ClientId) {
+  for _, edit standby in @standbys {
+    if standby.ready.swap_remove(client) { @events.push(standby.readiness(@crew)) }
+  }
+
+  @crew.swap_remove(client)
+}
+
+// ## Readiness
+
+pub fn Show.mark_ready(edit self, client: ClientId, name: Word, call: Call) fails Refusal {
+  if @pending_for(client, name).call != call { fail Refusal.stale_call }
+  edit standby = @standbys[name]
+  if standby.ready.add(client) { @events.push(standby.readiness(@crew)) }
+}
+
+// This takes no call number, since withdrawing is always safe.
+pub fn Show.withdraw_ready(edit self, client: ClientId, name: Word) fails Refusal {
+  _ = @pending_for(client, name)
+  edit standby = @standbys[name]
+  if standby.ready.swap_remove(client) { @events.push(standby.readiness(@crew)) }
+}
+
+// Finds a standby that this client may answer.
+fn Show.pending_for(self, client: ClientId, name: Word) -> read Standby fails Refusal {
+  standby = @pending(name)
+  some(:operator(department)) = @crew.get(client) else fail Refusal.not_allowed
+  if not standby.cue.changes.has(department) { fail Refusal.not_your_cue }
+  standby
+}
+
+fn Standby.has_ready(self, department: Word, crew: Map<ClientId, Role>) -> Bool {
+  @ready.any(client => crew.get(client) == :operator(department))
+}
+
+fn Standby.may_go(self, crew: Map<ClientId, Role>) -> Bool {
+  not @cue.needs_confirmation or @cue.changes.all((department, _) => @has_ready(department, crew))
+}
+
+fn Standby.readiness(self, crew: Map<ClientId, Role>) -> Event {
+  :readiness(@cue, @cue.changes.keys().filter(department => @has_ready(department, crew)))
+}
 
 // ## Calling cues
 
@@ -53,7 +101,9 @@ pub fn Show.stand_by(edit self, name: Word) fails Refusal {
 }
 
 pub fn Show.go(edit self, name: Word) fails Refusal {
-  cue = @pending(name).cue
+  standby = @pending(name)
+  if not standby.may_go(@crew) { fail Refusal.not_ready }
+  cue = standby.cue
   @standbys.retain((other, _) => other != name)
   @events.push(:go(cue))
 }

@@ -17,7 +17,7 @@ pub const options: listener.Options = listener.Options {
 unique type Member { production: Text, client: ClientId } cleanup leave(production, client)
 
 fn leave(production: Str, client: ClientId) {
-  shared_state.change(Shared, (broker, _) => broker.leave(production, client))
+  shared_state.change(Shared, (broker, tx) => broker.leave(edit tx, production, client))
 }
 
 pub fn handle_connection(edit connection: listener.Connection) {
