@@ -9,6 +9,7 @@ import ./sheet { Sheet, Word }
 import ./show { ClientId, Refusal, Show }
 
 const outbox_filled = tasks.Notify.new()
+const show_changed = tasks.Notify.new()
 
 pub shared port Shared = SharedState<Broker>
 
@@ -52,7 +53,12 @@ pub fn Broker.leave(edit self, edit tx: Tx, production: Str, client: ClientId) {
 }
 
 pub fn Broker.run(edit self, edit tx: Tx, production: Str, client: ClientId, command: Command) {
-  commands.run(edit @shows.at_to_edit(production), client, command) catch refusal {
+  commands.run(
+    edit @shows.at_to_edit(production),
+    client,
+    command,
+    Clock.monotonic(),
+  ) catch refusal {
     return @tell(edit tx, client, protocol.refusal_line(refusal))
   }
 
@@ -63,9 +69,32 @@ pub fn Broker.run(edit self, edit tx: Tx, production: Str, client: ClientId, com
 // Tells a production's crew what has happened since the last call.
 fn Broker.announce(edit self, edit tx: Tx, production: Str) {
   events = @shows.at_to_edit(production).take_events()
+  tx.wake_all(show_changed.derive_from_text(production))
   for client, role in copy @shows.at(production).crew {
     @tell(edit tx, client, protocol.event_lines(events, role))
   }
+}
+
+// ## Timers
+
+// Starts a production's delayed cues as they fall due, until it's canceled.
+pub fn run_timer(production: Str) {
+  changed = show_changed.derive_from_text(production)
+
+  // The pause lets clients be served between the cues of a chain that has no delays.
+  while tasks.sleep(0ms) is :woke {
+    due = next_due(production)
+    timeout = if due is some(time) { time - Clock.monotonic() } else { forever }
+    if changed.wait_until(timeout, () => next_due(production) != due) { continue }
+    shared_state.change(Shared, (broker, tx) => {
+      broker.shows.at_to_edit(production).end_countdown(Clock.monotonic())
+      broker.announce(edit tx, production)
+    })
+  }
+}
+
+fn next_due(production: Str) -> MonotonicTime? {
+  shared_state.read(Shared, broker => broker.shows.at(production).next_countdown()?.due)
 }
 
 // ## Outboxes

@@ -10,10 +10,10 @@ pub type Command =
   | ready(cue: Word, call: Call)
   | unready(cue: Word)
 
-pub fn run(edit show: Show, client: ClientId, command: Command) fails Refusal {
+pub fn run(edit show: Show, client: ClientId, command: Command, now: MonotonicTime) fails Refusal {
   match (show.crew[client], command) {
     (:manager, :standby(cue)) => show.stand_by(cue)
-    (:manager, :go(cue)) => show.go(cue)
+    (:manager, :go(cue)) => show.go(cue, now)
     (:manager, :cancel(cue)) => show.cancel(cue)
     (:operator(_), :ready(cue, call)) => show.mark_ready(client, cue, call)
     (:operator(_), :unready(cue)) => show.withdraw_ready(client, cue)

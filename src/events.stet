@@ -11,12 +11,15 @@ pub type Event =
   | standby(cue: Frozen<Cue>, call: Call)
   | go(cue: Frozen<Cue>)
   | cancel(cue: Frozen<Cue>)
+  | follow(cue: Frozen<Cue>, delay: Duration)       // It's due to go by itself after this long.
+  | held(cue: Frozen<Cue>)                          // It was due, but lacked its confirmation.
   | readiness(cue: Frozen<Cue>, ready: List<Word>)  // Those of its departments that are ready.
 
 pub fn Event.is_for(self, role: Role) -> Bool {
   :operator(department) = role else return true
   match self {
-    :standby(cue, _) | :go(cue) | :cancel(cue) => cue.changes.has(department)
+    :standby(cue, _) | :go(cue) | :cancel(cue) | :follow(cue, _) | :held(cue) =>
+      cue.changes.has(department)
     :readiness(_, _) => false
   }
 }

@@ -47,6 +47,7 @@ fn main() {
       port => Console.line("listening on {options.listen.line_with_port(port)}"),
       connection => talk.handle_connection(edit connection),
       talk.send_goodbye,
+      background: () => _ = tasks.map(sheets.keys(), production => broker.run_timer(production)),
     )
     if not has_listened { tasks.quit(1) }
   }

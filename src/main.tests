@@ -1,6 +1,8 @@
 // These tests run the real main on a simulated network and clock.
 import tasks
-import server/scenarios { checkpoint, close, run_command, send_sigterm, wait, write_bytes }
+import server/scenarios {
+  checkpoint, close, run_command, send_sigterm, wait, write_bytes, write_bytes_until,
+}
 
 with scenarios
 
@@ -103,12 +105,12 @@ test "standby and go reach the departments in the cue, each with its own changes
     _ = join("spare", "lights")
     _ = join("touring", "lights", production: "tour")
     expect send("manager", "standby 5") == ["STANDBY 5 1", "OK"]
-    expect send("manager", "go 5") == ["GO 5", "OK"]
+    expect send("manager", "go 5") == ["GO 5", "STANDBY 6 2", "FOLLOW 6 4000", "OK"]
 
     expect receive("lights") == ["STANDBY 5 1 wash=amber", "GO 5 wash=amber"]
     expect receive("spare") == ["STANDBY 5 1 wash=amber", "GO 5 wash=amber"]
     expect receive("sound") == ["STANDBY 5 1 track=surf", "GO 5 track=surf"]
-    expect receive("scenery") == []
+    expect receive("scenery") == ["STANDBY 6 2 ship=out", "FOLLOW 6 4000"]
     expect receive("touring") == []
   })
 }
@@ -146,10 +148,10 @@ test "a cue goes once when several managers call it together" {
   with_crew(() => {
     for i in 0..3 { _ = join("deputy-{i}", "manager") }
 
-    _ = send("manager", "standby 6")
-    replies = simulate(only: [], () => tasks.map_index(3, i => send("deputy-{i}", "go 6")))
+    _ = send("manager", "standby 4")
+    replies = simulate(only: [], () => tasks.map_index(3, i => send("deputy-{i}", "go 4")))
     expect replies.count(lines => lines.has("OK")) == 1
-    expect receive("scenery") == ["STANDBY 6 1 ship=out", "GO 6 ship=out"]
+    expect receive("sound") == ["STANDBY 4 1 track=thunder", "GO 4 track=thunder"]
   })
 }
 
@@ -230,5 +232,66 @@ test "when a go races with an unready, only one of them succeeds" {
     replies = simulate(only: [], () => tasks.map(lines, ((who, line)) => send(who, line)))
     expect replies.count(reply => reply.has("OK")) == 1
     expect replies[0].has("GO 2") == replies[1].has("GO 2 ship=in")
+  })
+}
+
+// ## Cues that follow others
+
+// The time until the manager hears `signal`, which includes the test's own wait for more to arrive.
+fn ms_until(signal: Str, command: Str) -> Int {
+  started = checkpoint().at
+  _ = write_bytes_until("manager", "{command}\n", 5s, reply => reply.bytes().contains(signal))
+  checkpoint().at - started
+}
+
+test "a follow-on goes exactly after its delay" {
+  with_crew(() => {
+    at_once = ms_until("OK", "standby 3")
+    expect 1499 <= ms_until("GO 4", "go 3") - at_once <= 1501  // Each time is in whole ms.
+  })
+}
+
+test "a follow-on goes even if the manager has left" {
+  with_crew(() => {
+    _ = send("manager", "standby 3")
+    expect send("manager", "go 3") == ["GO 3", "STANDBY 4 2", "FOLLOW 4 1500", "OK"]
+    close("manager")
+    wait(2s)
+    expect receive("sound") == ["STANDBY 4 2 track=thunder", "FOLLOW 4 1500", "GO 4 track=thunder"]
+  })
+}
+
+test "a follow-on that's canceled or called early doesn't go at its time" {
+  (command, signal) = each(("cancel 4", "CANCEL 4"), ("go 4", "GO 4 track=thunder"))
+  with_crew(() => {
+    _ = send("manager", "standby 3\ngo 3\n{command}")
+    wait(5s)
+    expect receive("sound") == ["STANDBY 4 2 track=thunder", "FOLLOW 4 1500", signal]
+  })
+}
+
+test "a follow-on keeps the readiness that was gathered before its countdown" {
+  with_crew(() => {
+    _ = send("manager", "standby 5\nstandby 6")
+    _ = send("scenery", "ready 6 2")
+    _ = send("manager", "go 5")
+    wait(5s)
+    expect receive("scenery") == ["FOLLOW 6 4000", "GO 6 ship=out"]
+  })
+}
+
+test "a follow-on that lacks its confirmation is held until the manager calls it" {
+  with_crew(() => {
+    _ = send("manager", "standby 5\ngo 5")
+    _ = send("scenery", "ready 6 2")
+    close("scenery")
+    wait(5s)
+    expect receive("manager").last() == "HELD 6"
+
+    _ = join("scenery", "scenery")
+    expect send("scenery", "ready 6 2") == ["OK"]
+    wait(1m)
+    expect receive("scenery") == []
+    expect send("manager", "go 6").has("GO 6")
   })
 }

@@ -47,6 +47,8 @@ fn event_line(event: Event, role: Role) -> Text {
     :standby(cue, call) => "STANDBY {cue.name} {Int(call)}{own_changes(cue, role)}"
     :go(cue) => "GO {cue.name}{own_changes(cue, role)}"
     :cancel(cue) => "CANCEL {cue.name}"
+    :follow(cue, delay) => "FOLLOW {cue.name} {delay.ms()}"
+    :held(cue) => "HELD {cue.name}"
     :readiness(cue, ready) => {
       waiting = cue.changes.keys().filter(department => not ready.has(department))
       "BOARD {cue.name} ready={ready.join(",")} waiting={waiting.join(",")}"

@@ -1,5 +1,6 @@
 // A production's cue sheet: its departments, and its scenes with their cues.
 import json { Json }
+import time
 
 const max_word_size = 200  // in bytes, so that any command fits on one line
 
@@ -22,11 +23,13 @@ pub data Cue {
   name: Word,
   changes: Map<Word, Settings>,  // by department
   needs_confirmation: Bool = false,
+  follow_ons: Map<Word, time.Milliseconds> = Map(),  // The cues that it starts, and their delays.
 }
 
 pub Cue is Json {
   changes as "set"
   needs_confirmation as "confirm"
+  follow_ons as "starts"
 }
 
 pub data Scene is Json { name: Word, cues: List<Cue> }
@@ -38,6 +41,10 @@ pub type Sheet {
   pub readonly departments: Map<Word, Settings>,
   pub readonly scenes: List<Scene>,
   pub readonly cues: Map<Word, Frozen<Cue>>,  // The scenes' cues again, by name and in order.
+}
+
+pub fn Sheet.position_of(self, cue: Word) -> Int {
+  @cues.position(cue) else panic("the cue is on this sheet")
 }
 
 pub data BadSheet { problem: Text }
@@ -66,6 +73,7 @@ pub fn Sheet.new(take departments: Map<Word, Settings>, take scenes: List<Scene>
     }
   }
 
+  check_follow_ons(cues)
   Sheet { departments, scenes, cues }
 }
 
@@ -83,6 +91,23 @@ fn check_changes(cue: Cue, departments: Map<Word, Settings>) fails BadSheet {
       if not opening.has(setting) {
         fail BadSheet { problem: "cue {cue.name} sets {setting}, which {department} doesn't have" }
       }
+    }
+  }
+}
+
+// A cue starts only later ones, so a chain always ends. And only one cue starts it, so that how
+// often it goes doesn't depend on timing.
+fn check_follow_ons(cues: Map<Word, Frozen<Cue>>) fails BadSheet {
+  var earlier = Set<Word>(), started = Set<Word>()
+  for name, cue in cues {
+    earlier.add(name)
+    for follower, delay in cue.follow_ons {
+      if not cues.has(follower) or earlier.has(follower) {
+        fail BadSheet { problem: "cue {name} starts {follower}, which isn't a later cue" }
+      }
+
+      if delay < 0ms { fail BadSheet { problem: "cue {name} has a negative delay" } }
+      if not started.add(follower) { fail BadSheet { problem: "two cues start {follower}" } }
     }
   }
 }

@@ -51,3 +51,24 @@ test "a misspelled field isn't ignored" {
   expect problem_with_cues(`{"name": "1", "confrim": true, "set": {"lights": {}}}`)
     == `"scenes[0].cues[0]": line 1: confrim isn't allowed here. Did you mean confirm?`
 }
+
+// Cues 1, 2 and 3, where the first two start what they're given.
+fn problem_with_starts(first: Str, second: Str) -> Text {
+  cues = [("1", first), ("2", second), ("3", "")].map(
+    ((name, starts)) => `{"name": "`
+      + name
+      + `", "set": {"lights": {}}, "starts": {`
+      + starts
+      + "}}"
+  )
+  problem_with_cues(cues.join(", "))
+}
+
+test "a cue is started by one earlier cue at most" {
+  expect problem_with_starts(`"2": 0, "3": 500`, "") == "no problem"
+  expect problem_with_starts(`"1": 0`, "") == "cue 1 starts 1, which isn't a later cue"
+  expect problem_with_starts("", `"1": 0`) == "cue 2 starts 1, which isn't a later cue"
+  expect problem_with_starts(`"9": 0`, "") == "cue 1 starts 9, which isn't a later cue"
+  expect problem_with_starts(`"3": 0`, `"3": 0`) == "two cues start 3"
+  expect problem_with_starts(`"2": -1`, "") == "cue 1 has a negative delay"
+}

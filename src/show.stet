@@ -20,6 +20,7 @@ pub data Standby {
   cue: Frozen<Cue>,
   call: Call,
   ready: Set<ClientId> = Set(),  // The operators who have answered this call.
+  due: MonotonicTime? = none,    // When it goes by itself, if another cue has started it.
 }
 
 pub type Show {
@@ -94,18 +95,23 @@ fn Standby.readiness(self, crew: Map<ClientId, Role>) -> Event {
 pub fn Show.stand_by(edit self, name: Word) fails Refusal {
   cue = @sheet.cues.get(name) else fail Refusal.no_such_cue
   if @standbys.has(name) { fail Refusal.already_on_standby }
+  @warn(cue)
+}
+
+fn Show.warn(edit self, cue: Frozen<Cue>) {
   @calls_made += 1
   call = Call(@calls_made)
-  @standbys[name] = Standby { cue, call }
+  @standbys[cue.name] = Standby { cue, call }
   @events.push(:standby(cue, call))
 }
 
-pub fn Show.go(edit self, name: Word) fails Refusal {
+pub fn Show.go(edit self, name: Word, now: MonotonicTime) fails Refusal {
   standby = @pending(name)
   if not standby.may_go(@crew) { fail Refusal.not_ready }
   cue = standby.cue
   @standbys.retain((other, _) => other != name)
   @events.push(:go(cue))
+  for follower, delay in cue.follow_ons { @start_countdown(follower, delay, now) }
 }
 
 pub fn Show.cancel(edit self, name: Word) fails Refusal {
@@ -117,4 +123,33 @@ pub fn Show.cancel(edit self, name: Word) fails Refusal {
 fn Show.pending(self, name: Word) -> read Standby fails Refusal {
   @standbys.get(name)
     else fail if @sheet.cues.has(name) { Refusal.not_on_standby } else { Refusal.no_such_cue }
+}
+
+// ## Cues that follow others
+
+// A follower that's already on standby keeps its readiness, so the manager can gather that first.
+fn Show.start_countdown(edit self, name: Word, delay: Duration, now: MonotonicTime) {
+  if not @standbys.has(name) { @warn(@sheet.cues[name]) }
+  edit standby = @standbys[name]
+  standby.due = now + delay
+  @events.push(:follow(standby.cue, delay))
+}
+
+pub data Countdown { cue: Word, due: MonotonicTime }
+
+// The countdown that ends first. Of two that end together, it's the one that's higher on the sheet.
+pub fn Show.next_countdown(self) -> Countdown? {
+  countdowns = @standbys.filter_map((cue, standby) => Countdown { cue, due: try standby.due })
+  try countdowns.min_by(countdown => (countdown.due, @sheet.position_of(countdown.cue)))
+}
+
+// Ends the next countdown, if it's due. A cue that can't go stays on standby for the manager.
+pub fn Show.end_countdown(edit self, now: MonotonicTime) {
+  Countdown { cue: name, due } = @next_countdown() else return
+  if now < due { return }
+  @go(name, now) catch _ {
+    edit standby = @standbys[name]
+    standby.due = none
+    @events.push(:held(standby.cue))
+  }
 }
