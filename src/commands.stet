@@ -7,6 +7,7 @@ pub type Command =
   | standby(cue: Word)
   | go(cue: Word)
   | cancel(cue: Word)
+  | jump(scene: Word)
   | ready(cue: Word, call: Call)
   | unready(cue: Word)
 
@@ -15,6 +16,7 @@ pub fn run(edit show: Show, client: ClientId, command: Command, now: MonotonicTi
     (:manager, :standby(cue)) => show.stand_by(cue)
     (:manager, :go(cue)) => show.go(cue, now)
     (:manager, :cancel(cue)) => show.cancel(cue)
+    (:manager, :jump(scene)) => show.jump(scene)
     (:operator(_), :ready(cue, call)) => show.mark_ready(client, cue, call)
     (:operator(_), :unready(cue)) => show.withdraw_ready(client, cue)
     else => fail Refusal.not_allowed

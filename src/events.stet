@@ -1,5 +1,5 @@
 // What can happen in a show, and who is told of it.
-import ./sheet { Cue, Word }
+import ./sheet { Cue, Settings, Word }
 
 pub type Role = manager | operator(department: Word)
 
@@ -14,12 +14,21 @@ pub type Event =
   | follow(cue: Frozen<Cue>, delay: Duration)       // It's due to go by itself after this long.
   | held(cue: Frozen<Cue>)                          // It was due, but lacked its confirmation.
   | readiness(cue: Frozen<Cue>, ready: List<Word>)  // Those of its departments that are ready.
+  | jump(scene: Word)
+  | settings(department: Word, settings: Settings)  // What should be in place now.
 
 pub fn Event.is_for(self, role: Role) -> Bool {
-  :operator(department) = role else return true
   match self {
-    :standby(cue, _) | :go(cue) | :cancel(cue) | :follow(cue, _) | :held(cue) =>
-      cue.changes.has(department)
-    :readiness(_, _) => false
+    :standby(cue, _) | :go(cue) | :cancel(cue) | :follow(cue, _) | :held(cue) => role.is_in(cue)
+    :readiness(_, _) => role is :manager
+    :jump(_) => true
+    :settings(department, _) => role == :operator(department)
+  }
+}
+
+fn Role.is_in(self, cue: Cue) -> Bool {
+  match self {
+    :manager => true
+    :operator(department) => cue.changes.has(department)
   }
 }

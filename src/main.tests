@@ -295,3 +295,55 @@ test "a follow-on that lacks its confirmation is held until the manager calls it
     expect send("manager", "go 6").has("GO 6")
   })
 }
+
+// ## Jumping
+
+test "a jump sends each department what the earlier cues would have left" {
+  with_crew(() => {
+    expect send("manager", "jump cave") == ["JUMP cave", "OK"]
+    expect receive("lights") == ["JUMP cave", "SETTINGS house=off wash=amber"]
+    expect receive("sound") == ["JUMP cave", "SETTINGS track=surf"]
+    expect receive("scenery") == ["JUMP cave", "SETTINGS ship=out trap=shut"]
+  })
+}
+
+test "a jump back undoes what only later cues have set" {
+  with_crew(() => {
+    _ = send("manager", "standby 1\ngo 1\njump storm")
+    expect receive("lights").last() == "SETTINGS house=full wash=off"
+  })
+}
+
+test "a jump cancels standbys, their readiness and countdowns" {
+  with_crew(() => {
+    confirm_cue_2()
+    _ = send("manager", "standby 3\ngo 3")
+    _ = receive("sound")
+    expect send("manager", "jump island") == ["CANCEL 2", "CANCEL 4", "JUMP island", "OK"]
+    wait(1m)
+    expect receive("sound") == ["CANCEL 2", "CANCEL 4", "JUMP island", "SETTINGS track=thunder"]
+    expect send("manager", "go 2") == ["ERR not_on_standby"]
+    expect send("manager", "standby 2\ngo 2").last() == "ERR not_ready"
+  })
+}
+
+test "a jump that's refused cancels nothing" {
+  with_crew(() => {
+    _ = send("manager", "standby 1")
+    expect send("manager", "jump interval") == ["ERR no_such_scene"]
+    expect send("sound", "jump cave") == ["ERR not_allowed"]
+    expect send("manager", "go 1") == ["GO 1", "OK"]
+  })
+}
+
+test "when a jump races with a go, the settings come last" {
+  with_crew(() => {
+    _ = join("deputy", "manager")
+    _ = send("manager", "standby 3")
+    lines = [("manager", "go 3"), ("deputy", "jump storm")]
+    _ = simulate(only: [], () => tasks.map(lines, ((who, line)) => send(who, line)))
+    wait(5s)
+    expect receive("lights").last() == "SETTINGS house=full wash=off"
+    expect receive("sound").last() == "SETTINGS track=none"
+  })
+}

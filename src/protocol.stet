@@ -22,6 +22,7 @@ pub fn parse_command(line: [u8]) -> Command? {
     ["standby", cue] => :standby(try Word.of(cue))
     ["go", cue] => :go(try Word.of(cue))
     ["cancel", cue] => :cancel(try Word.of(cue))
+    ["jump", scene] => :jump(try Word.of(scene))
     ["ready", cue, call] => :ready(try Word.of(cue), Call(try call.to_int()))
     ["unready", cue] => :unready(try Word.of(cue))
     else => none
@@ -53,6 +54,8 @@ fn event_line(event: Event, role: Role) -> Text {
       waiting = cue.changes.keys().filter(department => not ready.has(department))
       "BOARD {cue.name} ready={ready.join(",")} waiting={waiting.join(",")}"
     }
+    :jump(scene) => "JUMP {scene}"
+    :settings(_, settings) => "SETTINGS{assignments(settings)}"
   }
 }
 

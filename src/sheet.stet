@@ -47,6 +47,24 @@ pub fn Sheet.position_of(self, cue: Word) -> Int {
   @cues.position(cue) else panic("the cue is on this sheet")
 }
 
+// A department's settings once every cue of the first `scene_count` scenes has been played.
+pub fn Sheet.settings_after(self, scene_count: Size, department: Word) -> Settings {
+  var settings = copy @departments[department]
+  for scene in @scenes[..scene_count] {
+    for cue in scene.cues {
+      if cue.changes.get(department) is some(changes) { apply(edit settings, changes) }
+    }
+  }
+
+  settings
+}
+
+pub fn apply(edit settings: Settings, changes: Settings) {
+  for name, value in changes { settings[name] = value }
+}
+
+// ## Reading a sheet
+
 pub data BadSheet { problem: Text }
 
 pub fn parse(source: [u8]) -> Sheet fails BadSheet {

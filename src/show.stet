@@ -7,6 +7,7 @@ pub type ClientId = distinct Int
 pub type Refusal =
   | no_such_production
   | no_such_department
+  | no_such_scene
   | no_such_cue
   | not_allowed
   | already_on_standby
@@ -123,6 +124,22 @@ pub fn Show.cancel(edit self, name: Word) fails Refusal {
 fn Show.pending(self, name: Word) -> read Standby fails Refusal {
   @standbys.get(name)
     else fail if @sheet.cues.has(name) { Refusal.not_on_standby } else { Refusal.no_such_cue }
+}
+
+// ## Jumping
+
+// Moves to just before a scene's first cue.
+pub fn Show.jump(edit self, scene: Word) fails Refusal {
+  earlier_scenes =
+    @sheet.scenes.find_where(other => other.name == scene) else fail Refusal.no_such_scene
+
+  for _, standby in @standbys { @events.push(:cancel(standby.cue)) }
+
+  @standbys.clear()
+  @events.push(:jump(scene))
+  for department, _ in @sheet.departments {
+    @events.push(:settings(department, @sheet.settings_after(earlier_scenes, department)))
+  }
 }
 
 // ## Cues that follow others
