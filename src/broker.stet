@@ -7,6 +7,7 @@ import ./events { Role }
 import ./protocol
 import ./sheet { Sheet, Word }
 import ./show { ClientId, Refusal, Show }
+import ./status
 
 const outbox_filled = tasks.Notify.new()
 const show_changed = tasks.Notify.new()
@@ -42,7 +43,8 @@ pub fn Broker.join(edit self, production: Str, role: Role) -> ClientId fails Ref
   @clients_joined += 1
   client = ClientId(@clients_joined)
   show.join(client, role)
-  @outboxes.put(client, Outbox { text: "OK\n" })
+  text = protocol.reply_lines(status.of(show, Clock.monotonic()), role)
+  @outboxes.put(client, Outbox { text })
   client
 }
 
@@ -53,17 +55,14 @@ pub fn Broker.leave(edit self, edit tx: Tx, production: Str, client: ClientId) {
 }
 
 pub fn Broker.run(edit self, edit tx: Tx, production: Str, client: ClientId, command: Command) {
-  commands.run(
-    edit @shows.at_to_edit(production),
-    client,
-    command,
-    Clock.monotonic(),
-  ) catch refusal {
+  edit show = @shows.at_to_edit(production)
+  role = show.crew[client]
+  report = commands.run(edit show, client, command, Clock.monotonic()) catch refusal {
     return @tell(edit tx, client, protocol.refusal_line(refusal))
   }
 
   @announce(edit tx, production)
-  @tell(edit tx, client, "OK\n")
+  @tell(edit tx, client, protocol.reply_lines(report, role))
 }
 
 // Tells a production's crew what has happened since the last call.

@@ -347,3 +347,38 @@ test "when a jump races with a go, the settings come last" {
     expect receive("sound").last() == "SETTINGS track=none"
   })
 }
+
+// ## Catching up
+
+test "an operator who comes back is told what's in place and what's pending, and no old go" {
+  with_crew(() => {
+    close("sound")
+    _ = send("manager", "jump island\nstandby 4\ngo 4\nstandby 5\ngo 5\nstandby 2")
+    expect join("sound", "sound") == ["SETTINGS track=surf", "STANDBY 2 4 track=gale", "OK"]
+  })
+}
+
+test "before any jump, only the settings that cues have changed are reported" {
+  with_crew(() => {
+    expect send("lights", "status") == ["OK"]
+    _ = send("manager", "standby 3\ngo 3")
+    expect join("spare", "lights") == ["SETTINGS wash=lightning", "OK"]
+  })
+}
+
+test "the manager's status shows each standby and who is ready" {
+  with_crew(() => {
+    _ = send("manager", "standby 2\nstandby 5\ngo 5")
+    _ = send("sound", "ready 2 1")
+    wait(5s)
+    _ = receive("manager")
+    expect send("manager", "status") == [
+      "STANDBY 2 1",
+      "BOARD 2 ready=sound waiting=scenery",
+      "STANDBY 6 3",
+      "HELD 6",
+      "BOARD 6 ready= waiting=scenery",
+      "OK",
+    ]
+  })
+}

@@ -25,6 +25,7 @@ pub fn parse_command(line: [u8]) -> Command? {
     ["jump", scene] => :jump(try Word.of(scene))
     ["ready", cue, call] => :ready(try Word.of(cue), Call(try call.to_int()))
     ["unready", cue] => :unready(try Word.of(cue))
+    ["status"] => :status
     else => none
   }
 }
@@ -32,6 +33,8 @@ pub fn parse_command(line: [u8]) -> Command? {
 // ## To clients
 
 pub fn refusal_line(refusal: Refusal) -> Text { "ERR {refusal.name}\n" }
+
+pub fn reply_lines(events: [Event], role: Role) -> Text { "{event_lines(events, role)}OK\n" }
 
 // The lines that tell someone in this role of the events that are for them.
 pub fn event_lines(events: [Event], role: Role) -> Text {

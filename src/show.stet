@@ -1,6 +1,6 @@
 // One production as it runs, and its rules. Nothing here waits or knows about the network.
 import ./events { Call, Event, Role }
-import ./sheet { Cue, Sheet, Word }
+import ./sheet { Cue, Settings, Sheet, Word }
 
 pub type ClientId = distinct Int
 
@@ -16,18 +16,28 @@ pub type Refusal =
   | stale_call
   | not_ready
 
+pub type Timing =
+  | on_call  // It waits for the manager.
+  | due(MonotonicTime)  // Another cue has started it, and it goes by itself then.
+  | held  // It lacked its confirmation when it was due, and now waits for the manager.
+
 // A cue that's pending: its departments have been warned, and it has yet to go.
 pub data Standby {
   cue: Frozen<Cue>,
   call: Call,
   ready: Set<ClientId> = Set(),  // The operators who have answered this call.
-  due: MonotonicTime? = none,    // When it goes by itself, if another cue has started it.
+  timing: Timing = :on_call,
 }
 
 pub type Show {
   pub readonly sheet: Frozen<Sheet>,
   pub readonly crew: Map<ClientId, Role> = Map(),     // Everyone who is connected now.
   pub readonly standbys: Map<Word, Standby> = Map(),  // By cue, and oldest first.
+
+  // What each department has been told to put in place. It starts empty, because a broker that's
+  // restarted in the middle of a show mustn't pass off the opening settings as current.
+  pub readonly settings: Map<Word, Settings> = Map(),
+
   calls_made: Int = 0,
   events: List<Event> = [],  // What the crew has yet to be told.
 }
@@ -87,7 +97,7 @@ fn Standby.may_go(self, crew: Map<ClientId, Role>) -> Bool {
   not @cue.needs_confirmation or @cue.changes.all((department, _) => @has_ready(department, crew))
 }
 
-fn Standby.readiness(self, crew: Map<ClientId, Role>) -> Event {
+pub fn Standby.readiness(self, crew: Map<ClientId, Role>) -> Event {
   :readiness(@cue, @cue.changes.keys().filter(department => @has_ready(department, crew)))
 }
 
@@ -112,6 +122,10 @@ pub fn Show.go(edit self, name: Word, now: MonotonicTime) fails Refusal {
   cue = standby.cue
   @standbys.retain((other, _) => other != name)
   @events.push(:go(cue))
+  for department, changes in cue.changes {
+    sheet.apply(edit @settings.get_or_insert(department, Map()), changes)
+  }
+
   for follower, delay in cue.follow_ons { @start_countdown(follower, delay, now) }
 }
 
@@ -138,7 +152,9 @@ pub fn Show.jump(edit self, scene: Word) fails Refusal {
   @standbys.clear()
   @events.push(:jump(scene))
   for department, _ in @sheet.departments {
-    @events.push(:settings(department, @sheet.settings_after(earlier_scenes, department)))
+    settings = @sheet.settings_after(earlier_scenes, department)
+    @settings[department] = settings
+    @events.push(:settings(department, settings))
   }
 }
 
@@ -148,7 +164,7 @@ pub fn Show.jump(edit self, scene: Word) fails Refusal {
 fn Show.start_countdown(edit self, name: Word, delay: Duration, now: MonotonicTime) {
   if not @standbys.has(name) { @warn(@sheet.cues[name]) }
   edit standby = @standbys[name]
-  standby.due = now + delay
+  standby.timing = :due(now + delay)
   @events.push(:follow(standby.cue, delay))
 }
 
@@ -156,7 +172,10 @@ pub data Countdown { cue: Word, due: MonotonicTime }
 
 // The countdown that ends first. Of two that end together, it's the one that's higher on the sheet.
 pub fn Show.next_countdown(self) -> Countdown? {
-  countdowns = @standbys.filter_map((cue, standby) => Countdown { cue, due: try standby.due })
+  countdowns = @standbys.filter_map((cue, standby) => {
+    if standby.timing is :due(due) { Countdown { cue, due } } else { none }
+  })
+
   try countdowns.min_by(countdown => (countdown.due, @sheet.position_of(countdown.cue)))
 }
 
@@ -166,7 +185,7 @@ pub fn Show.end_countdown(edit self, now: MonotonicTime) {
   if now < due { return }
   @go(name, now) catch _ {
     edit standby = @standbys[name]
-    standby.due = none
+    standby.timing = :held
     @events.push(:held(standby.cue))
   }
 }
