@@ -38,13 +38,14 @@ pub fn new(sheets: Map<Word, Sheet>) -> SharedState<Broker> {
 // ## Changing a show
 
 // Returns an id that no other connection has had.
-pub fn Broker.join(edit self, production: Str, role: Role) -> ClientId fails Refusal {
+pub fn Broker.join(edit self, edit tx: Tx, production: Str, role: Role) -> ClientId fails Refusal {
   edit show = @shows.get_to_edit(production) else fail Refusal.no_such_production
   @clients_joined += 1
   client = ClientId(@clients_joined)
   show.join(client, role)
   text = protocol.reply_lines(status.of(show, Clock.monotonic()), role)
   @outboxes.put(client, Outbox { text })
+  @announce(edit tx, production)
   client
 }
 

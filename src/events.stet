@@ -14,13 +14,14 @@ pub type Event =
   | follow(cue: Frozen<Cue>, delay: Duration)       // It's due to go by itself after this long.
   | held(cue: Frozen<Cue>)                          // It was due, but lacked its confirmation.
   | readiness(cue: Frozen<Cue>, ready: List<Word>)  // Those of its departments that are ready.
+  | crew(operators: Map<Word, Int>)                 // How many are connected, for each department.
   | jump(scene: Word)
   | settings(department: Word, settings: Settings)  // What should be in place now.
 
 pub fn Event.is_for(self, role: Role) -> Bool {
   match self {
     :standby(cue, _) | :go(cue) | :cancel(cue) | :follow(cue, _) | :held(cue) => role.is_in(cue)
-    :readiness(_, _) => role is :manager
+    :readiness(_, _) | :crew(_) => role is :manager
     :jump(_) => true
     :settings(department, _) => role == :operator(department)
   }

@@ -70,6 +70,18 @@ test "a connection is closed unless its first line joins a production" {
   })
 }
 
+test "the manager sees how many operators each department has" {
+  with_broker(() => {
+    expect join("manager", "manager") == ["CREW lights=0 sound=0 scenery=0", "OK"]
+    _ = join("sound", "sound")
+    _ = join("spare", "sound")
+    _ = join("touring", "lights", production: "tour")
+    close("sound")
+    expect receive("manager") == [1, 2, 1].map(n => "CREW lights=0 sound={n} scenery=0")
+    expect receive("spare") == []
+  })
+}
+
 test "neither a long silence nor a typing mistake disconnects the crew" {
   with_broker(() => {
     expect join("lights", "lights") == ["OK"]
@@ -104,6 +116,7 @@ test "standby and go reach the departments in the cue, each with its own changes
   with_crew(() => {
     _ = join("spare", "lights")
     _ = join("touring", "lights", production: "tour")
+    _ = receive("manager")
     expect send("manager", "standby 5") == ["STANDBY 5 1", "OK"]
     expect send("manager", "go 5") == ["GO 5", "STANDBY 6 2", "FOLLOW 6 4000", "OK"]
 
@@ -189,9 +202,10 @@ test "disconnecting withdraws a ready, and coming back doesn't restore it" {
   with_crew(() => {
     confirm_cue_2()
     close("scenery")
-    expect receive("manager") == ["BOARD 2 ready=sound waiting=scenery"]
+    expect receive("manager")
+      == ["BOARD 2 ready=sound waiting=scenery", "CREW lights=1 sound=1 scenery=0"]
     _ = join("scenery", "scenery")
-    expect send("manager", "go 2") == ["ERR not_ready"]
+    expect send("manager", "go 2") == ["CREW lights=1 sound=1 scenery=1", "ERR not_ready"]
   })
 }
 
@@ -373,6 +387,7 @@ test "the manager's status shows each standby and who is ready" {
     wait(5s)
     _ = receive("manager")
     expect send("manager", "status") == [
+      "CREW lights=1 sound=1 scenery=1",
       "STANDBY 2 1",
       "BOARD 2 ready=sound waiting=scenery",
       "STANDBY 6 3",

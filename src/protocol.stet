@@ -1,7 +1,7 @@
 // The lines that clients send and receive. README.md describes them.
 import ./commands { Command }
 import ./events { Call, Event, Role }
-import ./sheet { Cue, Settings, Word }
+import ./sheet { Cue, Word }
 import ./show { Refusal }
 
 // ## From clients
@@ -57,6 +57,7 @@ fn event_line(event: Event, role: Role) -> Text {
       waiting = cue.changes.keys().filter(department => not ready.has(department))
       "BOARD {cue.name} ready={ready.join(",")} waiting={waiting.join(",")}"
     }
+    :crew(operators) => "CREW{assignments(operators)}"
     :jump(scene) => "JUMP {scene}"
     :settings(_, settings) => "SETTINGS{assignments(settings)}"
   }
@@ -69,6 +70,6 @@ fn own_changes(cue: Cue, role: Role) -> Text {
   }
 }
 
-fn assignments(settings: Settings) -> Text {
-  settings.map((name, value) => " {name}={value}").join("")
+fn assignments<T: Shown>(values: Map<Word, T>) -> Text {
+  values.map((name, value) => " {name}={value}").join("")
 }

@@ -56,6 +56,7 @@ pub fn Show.join(edit self, client: ClientId, role: Role) fails Refusal {
   }
 
   @crew[client] = role
+  if role is :operator(_) { @events.push(@roll_call()) }
 }
 
 pub fn Show.leave(edit self, client: ClientId) {
@@ -63,7 +64,16 @@ pub fn Show.leave(edit self, client: ClientId) {
     if standby.ready.swap_remove(client) { @events.push(standby.readiness(@crew)) }
   }
 
-  @crew.swap_remove(client)
+  if @crew.swap_remove(client) is some(:operator(_)) { @events.push(@roll_call()) }
+}
+
+pub fn Show.roll_call(self) -> Event {
+  var operators = Map.of(@sheet.departments.keys(), department => (department, 0))
+  for _, role in @crew {
+    if role is :operator(department) { operators.increment(department) }
+  }
+
+  :crew(operators)
 }
 
 // ## Readiness

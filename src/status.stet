@@ -4,7 +4,7 @@ import ./show { Show }
 
 // The events that would bring someone who had heard nothing up to date. They never include a go.
 pub fn of(show: Show, now: MonotonicTime) -> List<Event> {
-  var events = List<Event>()
+  var events: List<Event> = [show.roll_call()]
   for department, settings in show.settings { events.push(:settings(department, settings)) }
 
   for _, standby in show.standbys {

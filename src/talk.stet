@@ -27,7 +27,7 @@ pub fn handle_connection(edit connection: listener.Connection) {
 
   client = shared_state.change(
     Shared,
-    (broker, _) => broker.join(join.production, join.role),
+    (broker, tx) => broker.join(edit tx, join.production, join.role),
   ) catch refusal {
     return connection.send(protocol.refusal_line(refusal))
   }
