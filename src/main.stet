@@ -1,6 +1,7 @@
 // cuelights --listen HOST:PORT --sheets FOLDER
 //
 // A broker that carries a stage manager's standby and go signals to the departments in each cue.
+// CUE_TOKENS says who may join, as in "tempest/manager:TOKEN,tempest/lights:TOKEN".
 import cli
 import io
 import net
@@ -35,17 +36,18 @@ fn load_sheets(folder: Path) -> Map<Word, Sheet> {
   sheets
 }
 
-// The exit code is 2 for a bad option or cue sheet, and 1 for any other failure.
+// The exit code is 2 for a bad setting or cue sheet, and 1 for any other failure.
 fn main() {
   options = cli.read<Options>("cuelights")
   sheets = load_sheets(options.sheets.path())
+  tokens = config.tokens_from_env("CUE_TOKENS")
   with Shared = broker.new(sheets) {
     has_listened = listener.serve(
       options.listen.host,
       options.listen.port,
       talk.options,
       port => Console.line("listening on {options.listen.line_with_port(port)}"),
-      connection => talk.handle_connection(edit connection),
+      connection => talk.handle_connection(edit connection, tokens),
       talk.send_goodbye,
       background: () => _ = tasks.map(sheets.keys(), production => broker.run_timer(production)),
     )

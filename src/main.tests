@@ -8,11 +8,19 @@ with scenarios
 
 const tempest: [u8] = embed "../sheets/tempest.json"
 
+const token_names = [
+  "tempest/manager", "tempest/lights", "tempest/sound", "tempest/scenery",
+  "tour/lights", "tempest/pyro", "hamlet/lights",
+]
+
+fn token_for(name: Str) -> Text { "the-secret-of-{name}" }
+
 // Both productions have the same sheet, so a signal that went to the wrong one would be noticed.
 fn with_broker(scenario: fn()) {
+  tokens = token_names.map(name => "{name}:{token_for(name)}").join(",")
   scenarios.run(
     main,
-    settings: ["--listen", "127.0.0.1:8090", "--sheets", "sheets"],
+    settings: ["--listen", "127.0.0.1:8090", "--sheets", "sheets", "CUE_TOKENS={tokens}"],
     files: [("sheets/tempest.json", tempest), ("sheets/tour.json", tempest)],
     scenario,
   )
@@ -28,7 +36,8 @@ fn exchange(connection: Str, text: Str) -> List<Text> {
 }
 
 fn join(connection: Str, role: Str, production: Str = "tempest") -> List<Text> {
-  send(connection, "join {production} {role}")
+  token = token_for("{production}/{role}")
+  send(connection, "join {production} {role} {token}")
 }
 
 // Joins the manager and each department, on connections of those names.
@@ -42,10 +51,11 @@ fn with_crew(scenario: fn()) {
 
 // ## Starting, joining and stopping
 
-test "a bad cue sheet stops the broker from starting" {
+test "the broker doesn't start without good cue sheets and tokens" {
   files: [(Str, [u8])] = [
     ("bad/hamlet.json", `{"departments": {"manager": {}}, "scenes": []}`),
     ("bad/tempest.json", tempest),
+    ("good/tempest.json", tempest),
     ("none/notes.txt", ""),
   ]
   scenarios.run(main, autostart: false, files: files, () => {
@@ -55,14 +65,21 @@ test "a bad cue sheet stops the broker from starting" {
 
     empty = run_command("--listen 127.0.0.1:8090 --sheets none")
     expect empty.exit_code == 2 and empty.stderr.contains("has no cue sheets")
+
+    no_tokens = run_command("--listen 127.0.0.1:8090 --sheets good")
+    expect no_tokens.exit_code == 2 and no_tokens.stderr.contains("CUE_TOKENS")
   })
 }
 
 test "a connection is closed unless its first line joins a production" {
   (line, answer) = each(
     ("go 1", "ERR join_first"),
-    ("join hamlet lights", "ERR no_such_production"),
-    ("join tempest pyro", "ERR no_such_department"),
+    ("join tempest manager", "ERR join_first"),
+    ("join tempest manager guess", "ERR bad_token"),
+    ("join tempest manager the-secret-of-tempest/lights", "ERR bad_token"),
+    ("join tempest lights the-secret-of-tour/lights", "ERR bad_token"),
+    ("join hamlet lights the-secret-of-hamlet/lights", "ERR no_such_production"),
+    ("join tempest pyro the-secret-of-tempest/pyro", "ERR no_such_department"),
   )
   with_broker(() => {
     reply = write_bytes("stranger", "{line}\n", 1s)

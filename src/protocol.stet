@@ -6,11 +6,19 @@ import ./show { Refusal }
 
 // ## From clients
 
-pub data Join { production: Text, role: Role }
+pub data Join { production: Text, role: Role, token: Text }
+
+// The name that this join's token has to be listed under, as in "tempest/lights".
+pub fn Join.token_name(self) -> Text {
+  match @role {
+    :manager => "{@production}/{sheet.manager_name}"
+    :operator(department) => "{@production}/{department}"
+  }
+}
 
 pub fn parse_join(line: [u8]) -> Join? {
-  ["join", production, role] = (try line.utf8()).words().list() else return none
-  Join { production, role: try parse_role(role) }
+  ["join", production, role, token] = (try line.utf8()).words().list() else return none
+  Join { production, role: try parse_role(role), token }
 }
 
 fn parse_role(name: Str) -> Role? {

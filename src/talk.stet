@@ -1,6 +1,8 @@
 // Handles one connection, whose first line says who it is.
 import net
 import shared_state
+import server/auth_throttle
+import server/config
 import server/listener
 import ./broker { Shared }
 import ./protocol
@@ -20,10 +22,16 @@ fn leave(production: Str, client: ClientId) {
   shared_state.change(Shared, (broker, tx) => broker.leave(edit tx, production, client))
 }
 
-pub fn handle_connection(edit connection: listener.Connection) {
+pub fn handle_connection(edit connection: listener.Connection, tokens: config.Tokens) {
   connection.mark_idle()
   join = protocol.parse_join(connection.read_line(max_line_size))
     else return connection.send("ERR join_first\n")
+
+  match auth_throttle.verify_token_text(connection.socket, join.token, tokens) {
+    :valid(name) if name == join.token_name() => {}
+    :valid(_) | :invalid => return connection.send("ERR bad_token\n")
+    :try_later => return connection.send("ERR try_later\n")
+  }
 
   client = shared_state.change(
     Shared,
