@@ -9,13 +9,14 @@ import ./sheet { Sheet, Word }
 import ./show { ClientId, Refusal, Show }
 import ./status
 
+const max_backlog = 1 << 20  // A client that falls more bytes behind than this is disconnected.
 const outbox_filled = tasks.Notify.new()
 const show_changed = tasks.Notify.new()
 
 pub shared port Shared = SharedState<Broker>
 
-// What a client has yet to be sent.
-pub data Outbox { text: Text = "" }
+// What a client has yet to be sent. If `is_last` is set, its connection ends after that.
+pub data Outbox { text: Text = "", is_last: Bool = false }
 
 pub type Broker {
   shows: Table<Text, Show> = Table(),  // by production
@@ -57,7 +58,7 @@ pub fn Broker.leave(edit self, edit tx: Tx, production: Str, client: ClientId) {
 
 pub fn Broker.run(edit self, edit tx: Tx, production: Str, client: ClientId, command: Command) {
   edit show = @shows.at_to_edit(production)
-  role = show.crew[client]
+  role = show.crew.get(client) else return  // It has just been dropped for being slow.
   report = commands.run(edit show, client, command, Clock.monotonic()) catch refusal {
     return @tell(edit tx, client, protocol.refusal_line(refusal))
   }
@@ -68,11 +69,28 @@ pub fn Broker.run(edit self, edit tx: Tx, production: Str, client: ClientId, com
 
 // Tells a production's crew what has happened since the last call.
 fn Broker.announce(edit self, edit tx: Tx, production: Str) {
-  events = @shows.at_to_edit(production).take_events()
   tx.wake_all(show_changed.derive_from_text(production))
-  for client, role in copy @shows.at(production).crew {
-    @tell(edit tx, client, protocol.event_lines(events, role))
+
+  // Dropping a client makes events of its own, hence the loop.
+  loop {
+    events = @shows.at_to_edit(production).take_events()
+    if events.is_empty() { return }
+    for client, role in copy @shows.at(production).crew {
+      if @outboxes.at(client).text.size > max_backlog {
+        @drop_slow_client(edit tx, production, client)
+      } else {
+        @tell(edit tx, client, protocol.event_lines(events, role))
+      }
+    }
   }
+}
+
+// The client leaves the show now, and not when its task next runs, since that task may be stuck in
+// a write. Its backlog is discarded, because a late go is worse than none.
+fn Broker.drop_slow_client(edit self, edit tx: Tx, production: Str, client: ClientId) {
+  @shows.at_to_edit(production).leave(client)
+  @outboxes.put(client, Outbox { text: "BYE too_slow\n", is_last: true })
+  tx.wake_all(outbox_notify(client))
 }
 
 // ## Timers
@@ -100,7 +118,7 @@ fn next_due(production: Str) -> MonotonicTime? {
 // ## Outboxes
 
 pub fn Broker.tell(edit self, edit tx: Tx, client: ClientId, lines: Str) {
-  if lines.is_empty() { return }
+  if lines.is_empty() or @outboxes.at(client).is_last { return }
   @outboxes.at_to_edit(client).text.add(lines)
   tx.wake_all(outbox_notify(client))
 }

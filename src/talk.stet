@@ -1,6 +1,7 @@
 // Handles one connection, whose first line says who it is.
 import net
 import shared_state
+import sockets { Sockets }
 import server/auth_throttle
 import server/config
 import server/listener
@@ -10,8 +11,12 @@ import ./show { ClientId }
 
 const max_line_size = 1024
 
+// How long a client's machine may be unresponsive before it counts as disconnected.
+const max_silence = 5s
+
 pub const options: listener.Options = listener.Options {
   files_per_connection: 0,
+  write_timeout: max_silence,
   shutdown_timeout: 4s,
 }
 
@@ -33,6 +38,7 @@ pub fn handle_connection(edit connection: listener.Connection, tokens: config.To
     :try_later => return connection.send("ERR try_later\n")
   }
 
+  detect_dead_peer(connection.socket)
   client = shared_state.change(
     Shared,
     (broker, tx) => broker.join(edit tx, join.production, join.role),
@@ -43,6 +49,21 @@ pub fn handle_connection(edit connection: listener.Connection, tokens: config.To
   serve_member(edit connection, Member { production: join.production, client })
 }
 
+// A pulled cable doesn't close a connection. With the usual settings, its operator's ready would
+// stand for minutes.
+fn detect_dead_peer(socket: net.Conn) fails listener.EndReason {
+  for (option, time) in [
+    (sockets.SocketOption.keepalive_idle, 1s),
+    (sockets.SocketOption.keepalive_interval, 1s),
+    (sockets.SocketOption.user_timeout, max_silence),
+  ] {
+    if Sockets.set_option(socket, option, :time(time)) is :failed(why) {
+      Log.line("can't set {option.name} on a connection: {why}")
+      fail :aborted
+    }
+  }
+}
+
 // Replies go through the outbox too, which keeps them in order with the signals.
 fn serve_member(edit connection: listener.Connection, member: Member) {
   client = member.client
@@ -50,6 +71,8 @@ fn serve_member(edit connection: listener.Connection, member: Member) {
   loop {
     outbox = shared_state.change(Shared, (broker, _) => broker.take_outbox(client))
     connection.send(outbox.text)
+    if outbox.is_last { return }
+
     connection.mark_idle()
     line = connection.read_line_or(
       max_line_size,

@@ -1,0 +1,37 @@
+// A cue whose standby and go are each about 20 KB to the scenery department.
+fn wide_sheet() -> Sheet {
+  settings = Map.of(List.filled_by(100, i => i), i => (Word("line-{i}"), Word("x".repeat(200))))
+  changes = Map.of_pairs([(Word("scenery"), settings)])
+  cues: List<sheet.Cue> = [
+    sheet.Cue { name: "wide", changes },
+    sheet.Cue { name: "trap", changes, needs_confirmation: true },
+  ]
+  Sheet.new(changes, [sheet.Scene { name: "a", cues }])
+}
+
+test "a client that falls too far behind loses its ready at once, and the rest carry on" {
+  var broker = Broker {}, tx = Tx.for_test()
+  broker.shows.put("p", Show(wide_sheet()))
+  manager = broker.join(edit tx, "p", :manager)
+  slow = broker.join(edit tx, "p", :operator("scenery"))
+  quick = broker.join(edit tx, "p", :operator("scenery"))
+  broker.run(edit tx, "p", manager, :standby("trap"))
+  broker.run(edit tx, "p", slow, :ready("trap", events.Call(1)))
+  for _ in 0..30 {
+    broker.run(edit tx, "p", manager, :standby("wide"))
+    broker.run(edit tx, "p", manager, :go("wide"))
+    expect broker.take_outbox(quick).text.contains("GO wide")
+  }
+
+  expect broker.take_outbox(manager).text
+    .contains("BOARD trap ready= waiting=scenery\nCREW scenery=1\n")
+
+  // Its task may still read a command before it sees that it was dropped.
+  broker.run(edit tx, "p", slow, :ready("trap", events.Call(1)))
+  broker.run(edit tx, "p", manager, :go("trap"))
+  expect broker.take_outbox(manager).text == "ERR not_ready\n"
+  expect broker.take_outbox(slow) == Outbox { text: "BYE too_slow\n", is_last: true }
+
+  broker.leave(edit tx, "p", slow)
+  expect not broker.has_output(manager)
+}
