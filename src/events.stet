@@ -16,7 +16,7 @@ pub type Event =
   | readiness(cue: Frozen<Cue>, ready: List<Word>)  // Those of its departments that are ready.
   | crew(operators: Map<Word, Int>)                 // How many are connected, for each department.
   | jump(scene: Word)
-  | settings(department: Word, settings: Settings)  // What should be in place now.
+  | settings(department: Word, settings: Frozen<Settings>)  // What should be in place now.
 
 pub fn Event.is_for(self, role: Role) -> Bool {
   match self {

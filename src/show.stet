@@ -36,7 +36,7 @@ pub type Show {
 
   // What each department has been told to put in place. It starts empty, because a broker that's
   // restarted in the middle of a show mustn't pass off the opening settings as current.
-  pub readonly settings: Map<Word, Settings> = Map(),
+  pub readonly settings: Map<Word, Frozen<Settings>> = Map(),
 
   calls_made: Int = 0,
   events: List<Event> = [],  // What the crew has yet to be told.
@@ -133,7 +133,8 @@ pub fn Show.go(edit self, name: Word, now: MonotonicTime) fails Refusal {
   @standbys.retain((other, _) => other != name)
   @events.push(:go(cue))
   for department, changes in cue.changes {
-    sheet.apply(edit @settings.get_or_insert(department, Map()), changes)
+    edit current = @settings.get_or_insert(department, Frozen.of(Map()))
+    current.edit_value(settings => sheet.apply(edit settings, changes))
   }
 
   for follower, delay in cue.follow_ons { @start_countdown(follower, delay, now) }
@@ -162,7 +163,7 @@ pub fn Show.jump(edit self, scene: Word) fails Refusal {
   @standbys.clear()
   @events.push(:jump(scene))
   for department, _ in @sheet.departments {
-    settings = @sheet.settings_after(earlier_scenes, department)
+    settings = Frozen.of(@sheet.settings_after(earlier_scenes, department))
     @settings[department] = settings
     @events.push(:settings(department, settings))
   }

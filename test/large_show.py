@@ -1,0 +1,115 @@
+#!/usr/bin/env python3
+"""Runs a show that's far larger than a real one, and prints how long each part takes."""
+import contextlib
+import random
+import time
+
+from harness import Client, running_broker
+
+DEPARTMENTS = [f"department-{i}" for i in range(10)]
+SETTINGS = [f"channel-{i}" for i in range(2000)]
+CUES, CUES_PER_SCENE, OPERATORS = 5000, 50, 200
+CHAIN = range(4000, CUES)  # Each of these cues starts the next, with no delay.
+
+rng = random.Random(1)
+cues = [
+    {
+        "name": str(number),
+        "confirm": number < 200,
+        "set": {
+            department: {name: str(rng.randrange(256)) for name in rng.sample(SETTINGS, 20)}
+            for department in rng.sample(DEPARTMENTS, 2)
+        },
+        "starts": {str(number + 1): 0} if number in CHAIN[:-1] else {},
+    }
+    for number in range(CUES)
+]
+sheet = {
+    "departments": {department: dict.fromkeys(SETTINGS, "0") for department in DEPARTMENTS},
+    "scenes": [
+        {"name": f"scene-{first}", "cues": cues[first : first + CUES_PER_SCENE]}
+        for first in range(0, CUES, CUES_PER_SCENE)
+    ],
+}
+
+
+@contextlib.contextmanager
+def timed(what):
+    started = time.monotonic()
+    yield
+    print(f"{what}: {time.monotonic() - started:.3f} s")
+
+
+def assignments(words):
+    return dict(word.split("=") for word in words)
+
+
+def played(cue_count, department):
+    settings = dict(sheet["departments"][department])
+    for cue in cues[:cue_count]:
+        settings.update(cue["set"].get(department, {}))
+    return settings
+
+
+def expect_goes(operator, numbers):
+    """Reads up to the operator's last go among these cues, and checks each one."""
+    for number in numbers:
+        if operator.role in cues[number]["set"]:
+            while not (line := operator.read()).startswith("GO "):
+                pass
+            _, name, *changes = line.split()
+            assert (name, assignments(changes)) == (str(number), cues[number]["set"][operator.role])
+
+
+with running_broker(sheet) as server:
+    operators = [Client(DEPARTMENTS[i % len(DEPARTMENTS)]) for i in range(OPERATORS)]
+    heads = {department: Client(department) for department in DEPARTMENTS}
+    manager = Client("manager")
+
+    with timed("jump to the last scene"):
+        manager.ask(f"jump scene-{CUES - CUES_PER_SCENE}")
+    expected = {department: played(CUES - CUES_PER_SCENE, department) for department in DEPARTMENTS}
+    for operator in operators:
+        assert operator.read().startswith("JUMP ")
+        assert assignments(operator.read().split()[1:]) == expected[operator.role]
+
+    with timed("200 confirmed cues"):
+        for cue in cues[:200]:
+            _, name, call = manager.ask(f"standby {cue['name']}")[0].split()
+            for department in cue["set"]:
+                heads[department].ask(f"ready {name} {call}")
+            manager.ask(f"go {name}")
+    for operator in operators:
+        expect_goes(operator, range(200))
+
+    with timed("a chain of 1,000 follow-ons"):
+        manager.ask(f"standby {CHAIN[0]}")
+        manager.ask(f"go {CHAIN[0]}")
+        while manager.read() != f"GO {CHAIN[-1]}":
+            pass
+    for operator in operators:
+        expect_goes(operator, CHAIN)
+
+    for operator in [*operators, *heads.values()]:
+        operator.lines.close()
+        operator.socket.close()
+
+    # An operator who never reads is dropped, and the manager isn't held up meanwhile.
+    stalled = Client(DEPARTMENTS[0])
+    nobody = "CREW " + " ".join(f"{department}=0" for department in DEPARTMENTS)
+    while manager.ask("status")[-1] != nobody.replace("=0", "=1", 1):
+        pass
+    with timed("dropping an operator who doesn't read"):
+        assert any(nobody in manager.ask("jump scene-0") for _ in range(5000))
+
+    with timed("putting every cue on standby"):
+        for cue in cues:
+            manager.ask(f"standby {cue['name']}")
+    assert len(manager.ask("status")) == 1 + 2 * CUES
+    assert len(manager.ask("jump scene-0")) == CUES + 1
+
+    server.terminate()
+    assert manager.read() == "BYE shutting_down"
+    manager.lines.close()
+    manager.socket.close()
+    assert server.wait(10) == 0
