@@ -42,6 +42,7 @@ pub type Sheet {
   pub readonly scenes: List<Scene>,
   pub readonly cues: Map<Word, Frozen<Cue>>,  // The scenes' cues again, by name and in order.
 }
+  claim every name, cue in @cues { cue.name == name }
 
 pub fn Sheet.position_of(self, cue: Word) -> Int {
   @cues.position(cue) else panic("the cue is on this sheet")
@@ -74,7 +75,7 @@ pub fn parse(source: [u8]) -> Sheet fails BadSheet {
 
 pub fn Sheet.new(take departments: Map<Word, Settings>, take scenes: List<Scene>) -> Sheet
     fails BadSheet {
-  if departments.has(manager_name) {
+  if departments.has(Word(manager_name)) {
     fail BadSheet { problem: "a department can't be called {manager_name}" }
   }
 

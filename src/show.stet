@@ -41,6 +41,40 @@ pub type Show {
   calls_made: Int = 0,
   events: List<Event> = [],  // What the crew has yet to be told.
 }
+  // A pending cue is the sheet's own, so it can't lose a department or its need for confirmation.
+  claim every name, standby in @standbys {
+    standby.cue.name == name and @sheet.cues.get(name) is some(cue) and identical(cue, standby.cue)
+  }
+
+  // **Confirmation.** Whatever makes a cue go, it was on standby, with any confirmation it needs.
+  claim every method {
+    every at in (old @events).size..@events.size {
+      if @events[at] is :go(cue) { is_cleared(old self, cue) }
+    }
+  }
+
+  // **Disconnecting.** Only someone who's connected can be ready.
+  claim every _, standby in @standbys {
+    every client in standby.ready { @crew.has(client) }
+  }
+
+  // Only answering makes someone ready, so a ready never comes back, or carries over to a new call.
+  claim every method except [mark_ready] {
+    every name, standby in @standbys {
+      every client in standby.ready { is_ready(old self, name, standby.call, client) }
+    }
+  }
+
+spec fn is_cleared(show: Show, cue: Cue) -> Bool {
+  standby = show.standbys.get(cue.name) else return false
+  not cue.needs_confirmation or every department, _ in cue.changes {
+    any client in standby.ready { show.crew.get(client) == :operator(department) }
+  }
+}
+
+spec fn is_ready(show: Show, name: Word, call: Call, client: ClientId) -> Bool {
+  show.standbys.get(name) is some(standby) and standby.call == call and standby.ready.has(client)
+}
 
 pub fn Show.new(take sheet: Sheet) -> Show { Show { sheet: Frozen.of(sheet) } }
 
@@ -60,6 +94,8 @@ pub fn Show.join(edit self, client: ClientId, role: Role) fails Refusal {
 }
 
 pub fn Show.leave(edit self, client: ClientId) {
+  claim not @crew.has(client)
+
   for _, edit standby in @standbys {
     if standby.ready.swap_remove(client) { @events.push(standby.readiness(@crew)) }
   }
@@ -79,6 +115,16 @@ pub fn Show.roll_call(self) -> Event {
 // ## Readiness
 
 pub fn Show.mark_ready(edit self, client: ClientId, name: Word, call: Call) fails Refusal {
+  // Only this client becomes ready, and only for the call that it names.
+  claim every other_name, standby in @standbys {
+    every other in standby.ready {
+      is_ready(old self, other_name, standby.call, other)
+        or (other == client and other_name == name and standby.call == call)
+    }
+  }
+
+  claim if succeeds { is_ready(self, name, call, client) }
+
   if @pending_for(client, name).call != call { fail Refusal.stale_call }
   edit standby = @standbys[name]
   if standby.ready.add(client) { @events.push(standby.readiness(@crew)) }
@@ -86,6 +132,10 @@ pub fn Show.mark_ready(edit self, client: ClientId, name: Word, call: Call) fail
 
 // This takes no call number, since withdrawing is always safe.
 pub fn Show.withdraw_ready(edit self, client: ClientId, name: Word) fails Refusal {
+  claim if succeeds {
+    @standbys.has(name) and not @standbys[name].ready.has(client)
+  }
+
   _ = @pending_for(client, name)
   edit standby = @standbys[name]
   if standby.ready.swap_remove(client) { @events.push(standby.readiness(@crew)) }
@@ -114,19 +164,25 @@ pub fn Standby.readiness(self, crew: Map<ClientId, Role>) -> Event {
 // ## Calling cues
 
 pub fn Show.stand_by(edit self, name: Word) fails Refusal {
-  cue = @sheet.cues.get(name) else fail Refusal.no_such_cue
+  if not @sheet.cues.has(name) { fail Refusal.no_such_cue }
   if @standbys.has(name) { fail Refusal.already_on_standby }
-  @warn(cue)
+  @warn(name)
 }
 
-fn Show.warn(edit self, cue: Frozen<Cue>) {
+fn Show.warn(edit self, name: Word) {
+  cue = @sheet.cues[name]
   @calls_made += 1
   call = Call(@calls_made)
-  @standbys[cue.name] = Standby { cue, call }
+  @standbys[name] = Standby { cue, call }
   @events.push(:standby(cue, call))
 }
 
 pub fn Show.go(edit self, name: Word, now: MonotonicTime) fails Refusal {
+  // A cue that's cleared to go is never refused.
+  claim succeeds
+    == ((old @standbys).get(name) is some(standby) and is_cleared(old self, standby.cue))
+  claim if fails { identical(self, old self) }
+
   standby = @pending(name)
   if not standby.may_go(@crew) { fail Refusal.not_ready }
   cue = standby.cue
@@ -137,7 +193,16 @@ pub fn Show.go(edit self, name: Word, now: MonotonicTime) fails Refusal {
     current.edit_value(settings => sheet.apply(edit settings, changes))
   }
 
-  for follower, delay in cue.follow_ons { @start_countdown(follower, delay, now) }
+  for follower, delay in cue.follow_ons {
+    invariant @events.size > (old @events).size
+    invariant @events[(old @events).size] is :go(gone) and identical(gone, cue)
+    invariant every at in (old @events).size + 1..@events.size { @events[at] is not :go(_) }
+    invariant every other, pending in @standbys {
+      every client in pending.ready { is_ready(old self, other, pending.call, client) }
+    }
+
+    @start_countdown(follower, delay, now)
+  }
 }
 
 pub fn Show.cancel(edit self, name: Word) fails Refusal {
@@ -173,7 +238,7 @@ pub fn Show.jump(edit self, scene: Word) fails Refusal {
 
 // A follower that's already on standby keeps its readiness, so the manager can gather that first.
 fn Show.start_countdown(edit self, name: Word, delay: Duration, now: MonotonicTime) {
-  if not @standbys.has(name) { @warn(@sheet.cues[name]) }
+  if not @standbys.has(name) { @warn(name) }
   edit standby = @standbys[name]
   standby.timing = :due(now + delay)
   @events.push(:follow(standby.cue, delay))
