@@ -48,11 +48,50 @@ pub fn Sheet.position_of(self, cue: Word) -> Int {
   @cues.position(cue) else panic("the cue is on this sheet")
 }
 
+// ## Playing cues
+
+// The value of one of a department's settings, after these cues have been played in order.
+pub spec fn value_after(opening: Settings, cues: [Cue], department: Word, setting: Word) -> Word? {
+  last = cues.last() else return opening.get(setting)
+  if last.changes.get(department) is some(changes) and changes.has(setting) {
+    changes.get(setting)
+  } else {
+    value_after(opening, cues[..cues.size - 1], department, setting)
+  }
+}
+
+pub spec fn cues_of(scenes: [Scene]) -> [Cue] { scenes.flat_map(scene => scene.cues) }
+
+// Whether `settings` is exactly what these cues leave: nothing is wrong, missing or extra.
+pub spec fn is_left_by(
+  settings: Settings,
+  opening: Settings,
+  cues: [Cue],
+  department: Word,
+) -> Bool {
+  every setting: Word {
+    settings.get(setting) == value_after(opening, cues, department, setting)
+  }
+}
+
 // A department's settings once every cue of the first `scene_count` scenes has been played.
 pub fn Sheet.settings_after(self, scene_count: Size, department: Word) -> Settings {
-  var settings = copy @departments[department]
-  for scene in @scenes[..scene_count] {
-    for cue in scene.cues {
+  require scene_count <= @scenes.size, @departments.has(department)
+  claim is_left_by(result, @departments[department], cues_of(@scenes[..scene_count]), department)
+
+  opening = @departments[department]
+  var settings = copy opening
+  for done, scene in @scenes[..scene_count] {
+    invariant is_left_by(settings, opening, cues_of(@scenes[..done]), department)
+
+    for at, cue in scene.cues {
+      invariant is_left_by(
+        settings,
+        opening,
+        cues_of(@scenes[..done]) + scene.cues[..at],
+        department,
+      )
+
       if cue.changes.get(department) is some(changes) { apply(edit settings, changes) }
     }
   }
@@ -61,6 +100,11 @@ pub fn Sheet.settings_after(self, scene_count: Size, department: Word) -> Settin
 }
 
 pub fn apply(edit settings: Settings, changes: Settings) {
+  claim every name: Word {
+    settings.get(name)
+      == if changes.has(name) { changes.get(name) } else { (old settings).get(name) }
+  }
+
   for name, value in changes { settings[name] = value }
 }
 

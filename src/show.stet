@@ -182,6 +182,9 @@ pub fn Show.go(edit self, name: Word, now: MonotonicTime) fails Refusal {
   claim succeeds
     == ((old @standbys).get(name) is some(standby) and is_cleared(old self, standby.cue))
   claim if fails { identical(self, old self) }
+  claim every at in (old @events).size..@events.size {
+    if @events[at] is :go(cue) { cue.name == name }
+  }
 
   standby = @pending(name)
   if not standby.may_go(@crew) { fail Refusal.not_ready }
@@ -218,8 +221,33 @@ fn Show.pending(self, name: Word) -> read Standby fails Refusal {
 
 // ## Jumping
 
+spec fn is_right_before(plan: Sheet, scene: Word, department: Word, settings: Settings) -> Bool {
+  position = plan.scenes.find_where(other => other.name == scene) else return false
+  opening = plan.departments.get(department) else return false
+  sheet.is_left_by(settings, opening, sheet.cues_of(plan.scenes[..position]), department)
+}
+
 // Moves to just before a scene's first cue.
 pub fn Show.jump(edit self, scene: Word) fails Refusal {
+  claim succeeds == @sheet.scenes.any(other => other.name == scene)
+  claim if fails { identical(self, old self) }
+
+  // **Pending cues.** Only a cue on standby can go, and none is left there.
+  claim if succeeds { @standbys.is_empty() }
+
+  // **Settings.** Every department gets settings, and all that are sent are right.
+  claim if succeeds {
+    every department, _ in @sheet.departments {
+      any at in (old @events).size..@events.size {
+        @events[at] is :settings(to, _) and to == department
+      }
+    }
+  }
+
+  claim every at in (old @events).size..@events.size {
+    if @events[at] is :settings(to, settings) { is_right_before(@sheet, scene, to, settings) }
+  }
+
   earlier_scenes =
     @sheet.scenes.find_where(other => other.name == scene) else fail Refusal.no_such_scene
 
@@ -248,6 +276,10 @@ pub data Countdown { cue: Word, due: MonotonicTime }
 
 // The countdown that ends first. Of two that end together, it's the one that's higher on the sheet.
 pub fn Show.next_countdown(self) -> Countdown? {
+  claim if result is some(next) {
+    @standbys.get(next.cue) is some(standby) and standby.timing == :due(next.due)
+  }
+
   countdowns = @standbys.filter_map((cue, standby) => {
     if standby.timing is :due(due) { Countdown { cue, due } } else { none }
   })
@@ -257,6 +289,13 @@ pub fn Show.next_countdown(self) -> Countdown? {
 
 // Ends the next countdown, if it's due. A cue that can't go stays on standby for the manager.
 pub fn Show.end_countdown(edit self, now: MonotonicTime) {
+  // A cue goes by itself only if it was counting down, and never early. So a held one never does.
+  claim every at in (old @events).size..@events.size {
+    if @events[at] is :go(cue) {
+      (old @standbys).get(cue.name) is some(standby) and standby.timing is :due(due) and due <= now
+    }
+  }
+
   Countdown { cue: name, due } = @next_countdown() else return
   if now < due { return }
   @go(name, now) catch _ {
