@@ -15,13 +15,15 @@ const token_names = [
 
 fn token_for(name: Str) -> Text { "the-secret-of-{name}" }
 
+fn with_broker(scenario: fn()) { with_sheet(tempest, scenario) }
+
 // Both productions have the same sheet, so a signal that went to the wrong one would be noticed.
-fn with_broker(scenario: fn()) {
+fn with_sheet(source: [u8], scenario: fn()) {
   tokens = token_names.map(name => "{name}:{token_for(name)}").join(",")
   scenarios.run(
     main,
     settings: ["--listen", "127.0.0.1:8090", "--sheets", "sheets", "CUE_TOKENS={tokens}"],
-    files: [("sheets/tempest.json", tempest), ("sheets/tour.json", tempest)],
+    files: [("sheets/tempest.json", source), ("sheets/tour.json", source)],
     scenario,
   )
 }
@@ -282,6 +284,16 @@ test "a follow-on goes exactly after its delay" {
   })
 }
 
+test "the longest delay that a sheet can have just waits" {
+  source = tempest.utf8_lossy().replace("1500", "{(1 << 60) / 1000}")
+  with_sheet(source, () => {
+    _ = join("manager", "manager")
+    expect send("manager", "standby 3\ngo 3").last() == "OK"
+    wait(24h, jumps: 10)
+    expect send("manager", "cancel 4") == ["CANCEL 4", "OK"]
+  })
+}
+
 test "a follow-on goes even if the manager has left" {
   with_crew(() => {
     _ = send("manager", "standby 3")
@@ -394,6 +406,16 @@ test "before any jump, only the settings that cues have changed are reported" {
     expect send("lights", "status") == ["OK"]
     _ = send("manager", "standby 3\ngo 3")
     expect join("spare", "lights") == ["SETTINGS wash=lightning", "OK"]
+  })
+}
+
+test "the status gives what's left of a countdown" {
+  with_crew(() => {
+    _ = send("manager", "standby 5\ngo 5")
+    wait(2s)
+    lines = join("spare", "scenery")
+    expect lines.size == 3 and lines[0] == "STANDBY 6 2 ship=out"
+    expect lines[1].trim_prefix("FOLLOW 6 ").to_int() is some(left) and 1700 <= left <= 2000
   })
 }
 

@@ -71,4 +71,5 @@ test "a cue is started by one earlier cue at most" {
   expect problem_with_starts(`"9": 0`, "") == "cue 1 starts 9, which isn't a later cue"
   expect problem_with_starts(`"3": 0`, `"3": 0`) == "two cues start 3"
   expect problem_with_starts(`"2": -1`, "") == "cue 1 has a negative delay"
+  expect problem_with_starts(`"2": ` + "{Int.max_value()}", "").ends_with("is out of range")
 }
