@@ -113,7 +113,10 @@ pub fn apply(edit settings: Settings, changes: Settings) {
 pub data BadSheet { problem: Text }
 
 pub fn parse(source: [u8]) -> Sheet fails BadSheet {
-  file = json.decode_strict<SheetFile>(source) catch e { fail BadSheet { problem: "{e}" } }
+  file = json.decode_strict<SheetFile>(source) catch e {
+    fail BadSheet { problem: "{e}".replace("\"", "") }  // The log would print a quote as \x22.
+  }
+
   Sheet.new(file.departments, file.scenes)
 }
 

@@ -49,7 +49,7 @@ test "a value can't pass for more of the protocol" {
 
 test "a misspelled field isn't ignored" {
   expect problem_with_cues(`{"name": "1", "confrim": true, "set": {"lights": {}}}`)
-    == `"scenes[0].cues[0]": line 1: confrim isn't allowed here. Did you mean confirm?`
+    == `scenes[0].cues[0]: line 1: confrim isn't allowed here. Did you mean confirm?`
 }
 
 // Cues 1, 2 and 3, where the first two start what they're given.
