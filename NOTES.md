@@ -10,7 +10,19 @@
 1. A cue that needs confirmation never goes, by hand or after a delay, unless each of its departments has an operator who is ready for this standby.
 2. Once I've disconnected, my ready doesn't count, even if I come back.
 3. After a jump, my department is sent exactly the settings that playing every earlier cue in order would leave.
-4. Nothing that was pending before a jump goes after it.
+4. Nothing that was pending before a jump goes after it, unless it gets a new standby.
 5. A cue only goes from standby, and once for each standby. A delayed cue never goes early by itself.
 6. I get the signals for my department's cues in my production, in order, and no others.
 7. Only the stage manager calls cues, and only a department's own operators answer for it.
+
+## Other rules
+- The manager may put any cue on standby, in any scene and even if it has gone before. Only `jump` makes up for skipped cues.
+- A production may have several managers, and a department several operators. Each operator gets all of the department's signals, and can take back only their own ready.
+- A cue that needs no confirmation goes even if a department is absent or isn't ready.
+- A follow-on's delay counts from when its lead really went. Countdowns that end together go in the sheet's order, and they carry on with no manager connected.
+- A follow-on can be put on standby before its lead goes, and keeps the readiness that it gathers. `go` starts it early. Canceling it doesn't stop a later go of its lead from starting it, and a lead that goes again restarts its countdown.
+- A jump counts every cue of the earlier scenes as played, including those that need confirmation, and starts none of their follow-ons. Its settings aren't a go, and wait for no ready.
+- Until the first jump, `status` reports only the settings that cues have changed, so a restarted broker doesn't send the stage back to its opening state.
+- A client counts as disconnected once its machine hasn't answered, or a write to it has been stuck, for 5 seconds, or when it's 1 MB behind. Its ready stands until then. It may stay silent for as long as it likes, so a frozen program on a working machine keeps its ready.
+- A client has 60 seconds to join. After that, a line that isn't a command gets an error and leaves the connection open.
+- Sheets and tokens are read once, at startup. Files that start with a dot or don't end in .json are ignored.
