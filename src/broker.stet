@@ -104,11 +104,13 @@ pub fn run_timer(production: Str) {
     due = next_due(production)
     timeout = if due is some(time) { time - Clock.monotonic() } else { forever }
     if changed.wait_until(timeout, () => next_due(production) != due) { continue }
-    shared_state.change(Shared, (broker, tx) => {
-      broker.shows.at_to_edit(production).end_countdown(Clock.monotonic())
-      broker.announce(edit tx, production)
-    })
+    shared_state.change(Shared, (broker, tx) => broker.end_countdown(edit tx, production))
   }
+}
+
+pub fn Broker.end_countdown(edit self, edit tx: Tx, production: Str) {
+  @shows.at_to_edit(production).end_countdown(Clock.monotonic())
+  @announce(edit tx, production)
 }
 
 fn next_due(production: Str) -> MonotonicTime? {

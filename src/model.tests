@@ -1,18 +1,23 @@
-// Plays random sheets and random steps through the protocol, and compares every signal that each
-// client gets with a plain model. The model calls none of the broker's code.
-import ./commands
+// Plays random sheets and random steps through the broker, and compares every line that each client
+// gets with a plain model. The model calls none of the broker's code.
+import shared_state
+import tasks
+import ./broker { Shared }
 import ./events { Role }
 import ./protocol
-import ./sheet
-import ./show { ClientId, Show }
+import ./sheet { Word }
+import ./show { ClientId }
 
 const cue_count = 4
+const scene_count = 3
 const departments = ["lights", "sound"]
 const seat_roles = ["manager", "lights", "lights", "sound"]
 
 type CueNumber = Int where 0 <= it < cue_count
 type Seat = Int where 0 <= it < 4
 type Small = Int where 0 <= it <= 2
+type CueOrUnknown = Int where 0 <= it <= cue_count
+type SceneOrUnknown = Int where 0 <= it <= scene_count
 
 // ## Sheets
 
@@ -48,190 +53,323 @@ fn sheet_json(plans: [Plan]) -> Text {
 
 // ## The model
 
-data Pending { cue: Int, call: Int, ready_seats: List<Int> = [], due: Int? = none }
+// A ready repeats the number of the cue's standby, or if it's stale, the one before.
+type Request =
+  | standby(CueOrUnknown)
+  | go(CueOrUnknown)
+  | cancel(CueOrUnknown)
+  | jump(SceneOrUnknown)
+  | ready(cue: CueOrUnknown, is_stale: Bool)
+  | unready(CueOrUnknown)
+  | status
+
+data Refused { reason: Text }
+
+data Pending {
+  cue: Int,
+  call: Int,
+  ready_seats: List<Int> = [],
+  due: Int? = none,
+  is_held: Bool = false,
+}
 
 data Model {
   plans: List<Plan>,
   pending: List<Pending> = [],
   calls: Int = 0,
   now: Int = 0,
-  heard: List<Text> = ["", "", "", ""],  // by seat
+  is_connected: List<Bool> = [false, false, false, false],  // by seat
+  heard: List<Text> = ["", "", "", ""],                     // by seat
+  in_place: Map<Text, Map<Int, Text>> = Map(),              // by department, and then by setting
+}
+
+fn Model.tell(edit self, seat: Int, line: Str) {
+  if @is_connected[seat] { @heard[seat].add("{line}\n") }
+}
+
+fn Model.signal_to(edit self, seat: Int, cue: Int, line: Str, shows_changes: Bool = false) {
+  plan = @plans[cue]
+  if seat == 0 { return @tell(seat, line) }
+  if not plan.has(seat_roles[seat]) { return }
+  @tell(seat, if shows_changes { "{line} s{plan.setting}={cue}" } else { "{line}" })
 }
 
 fn Model.signal(edit self, cue: Int, line: Str, shows_changes: Bool = false) {
-  plan = @plans[cue]
-  @heard[0].add("{line}\n")
-  for seat in 1..4 {
-    if not plan.has(seat_roles[seat]) { continue }
-    @heard[seat].add(if shows_changes { "{line} s{plan.setting}={cue}\n" } else { "{line}\n" })
+  for seat in 0..4 { @signal_to(seat, cue, line, shows_changes) }
+}
+
+fn Model.crew_line(self) -> Text {
+  "CREW lights={Int(@is_connected[1]) + Int(@is_connected[2])} sound={Int(@is_connected[3])}"
+}
+
+fn Model.board_line(self, pending: Pending) -> Text {
+  var ready = List<Text>(), waiting = List<Text>()
+  for department in departments {
+    if not @plans[pending.cue].has(department) { continue }
+    is_ready = pending.ready_seats.any(seat => seat_roles[seat] == department)
+    if is_ready { ready.push(department) } else { waiting.push(department) }
   }
+
+  "BOARD {pending.cue} ready={ready.join(",")} waiting={waiting.join(",")}"
+}
+
+fn Model.tell_settings(edit self, seat: Int) {
+  values = @in_place.get(seat_roles[seat]) else return
+  @tell(seat, "SETTINGS " + values.map((setting, value) => "s{setting}={value}").join(" "))
 }
 
 fn Model.find(self, cue: Int) -> Int? { @pending.find_where(pending => pending.cue == cue) }
 
-fn Model.stand_by(edit self, cue: Int) -> Bool {
-  if @find(cue) is not none { return false }
+fn Model.find_or_refuse(self, cue: Int) -> Int {
+  if cue == cue_count { fail Refused { reason: "no_such_cue" } }
+  @find(cue) else fail Refused { reason: "not_on_standby" }
+}
+
+fn Model.stand_by(edit self, cue: Int) {
+  if cue == cue_count { fail Refused { reason: "no_such_cue" } }
+  if @find(cue) is not none { fail Refused { reason: "already_on_standby" } }
   @calls += 1
   @pending.push(Pending { cue, call: @calls })
   @signal(cue, "STANDBY {cue} {@calls}", shows_changes: true)
-  true
 }
 
-fn Model.go(edit self, cue: Int) -> Bool {
-  at = @find(cue) else return false
-  for department in departments {
-    is_ready = @pending[at].ready_seats.any(seat => seat_roles[seat] == department)
-    if @plans[cue].confirm and @plans[cue].has(department) and not is_ready { return false }
+// The manager decides from the board, so that's all that this goes by.
+fn Model.go(edit self, cue: Int) {
+  at = @find_or_refuse(cue)
+  plan = @plans[cue]
+  if plan.confirm and not @board_line(@pending[at]).ends_with("waiting=") {
+    fail Refused { reason: "not_ready" }
   }
 
   _ = @pending.remove(at)
   @signal(cue, "GO {cue}", shows_changes: true)
+  for department in departments {
+    if plan.has(department) {
+      @in_place.get_or_insert(department, Map())[plan.setting] = "{cue}"
+    }
+  }
+
   for follower in starts(@plans, cue) {
-    _ = @stand_by(follower)
-    @pending[@find(follower) else panic("it's on standby")].due = @now + @plans[follower].delay
+    if @find(follower) is none { @stand_by(follower) }
+    @pending[@find_or_refuse(follower)].due = @now + @plans[follower].delay
     @signal(follower, "FOLLOW {follower} {@plans[follower].delay}")
   }
-
-  true
 }
 
-fn Model.cancel(edit self, cue: Int) -> Bool {
-  _ = @pending.remove(@find(cue) else return false)
+fn Model.cancel(edit self, cue: Int) {
+  _ = @pending.remove(@find_or_refuse(cue))
   @signal(cue, "CANCEL {cue}")
-  true
 }
 
-fn Model.jump(edit self, scene: Int) -> Bool {
-  while @pending.first() is some(pending) { _ = @cancel(pending.cue) }
+fn Model.jump(edit self, scene: Int) {
+  if scene == scene_count { fail Refused { reason: "no_such_scene" } }
+  while @pending.first() is some(pending) { @cancel(pending.cue) }
 
-  for seat in 0..4 { @heard[seat].add("JUMP {scene}\n") }
-
-  for seat in 1..4 {
-    var values: List<Text> = ["off", "off", "off"]
+  for department in departments {
+    var values = Map.of([0, 1, 2], setting => (setting, Text("off")))
     for cue in 0..2 * scene {
-      if @plans[cue].has(seat_roles[seat]) { values[@plans[cue].setting] = "{cue}" }
+      if @plans[cue].has(department) { values[@plans[cue].setting] = "{cue}" }
     }
 
-    @heard[seat].add("SETTINGS s0={values[0]} s1={values[1]} s2={values[2]}\n")
+    @in_place[department] = values
   }
 
-  true
+  for seat in 0..4 {
+    @tell(seat, "JUMP {scene}")
+    @tell_settings(seat)
+  }
 }
 
-fn Model.answer(edit self, seat: Int, cue: Int, is_ready: Bool) -> Bool {
-  at = @find(cue) else return false
-  if seat == 0 or not @plans[cue].has(seat_roles[seat]) { return false }
+fn Model.answer(edit self, seat: Int, cue: Int, is_ready: Bool, is_stale: Bool = false) {
+  at = @find_or_refuse(cue)
+  if not @plans[cue].has(seat_roles[seat]) { fail Refused { reason: "not_your_cue" } }
+  if is_stale { fail Refused { reason: "stale_call" } }
+  @set_ready(at, seat, is_ready)
+}
+
+fn Model.set_ready(edit self, at: Int, seat: Int, is_ready: Bool) {
+  if @pending[at].ready_seats.has(seat) == is_ready { return }
   @pending[at].ready_seats.retain(other => other != seat)
   if is_ready { @pending[at].ready_seats.push(seat) }
-  true
+  @tell(0, @board_line(@pending[at]))
+}
+
+fn Model.report(edit self, seat: Int) {
+  if seat == 0 { @tell(0, @crew_line()) }
+  @tell_settings(seat)
+  for pending in copy @pending {
+    cue = pending.cue
+    @signal_to(seat, cue, "STANDBY {cue} {pending.call}", shows_changes: true)
+    if pending.due is some(due) {
+      @signal_to(seat, cue, "FOLLOW {cue} {due - @now}")
+    } else if pending.is_held {
+      @signal_to(seat, cue, "HELD {cue}")
+    }
+
+    if seat == 0 { @tell(0, @board_line(pending)) }
+  }
+}
+
+fn Model.carry_out(edit self, seat: Int, request: Request) {
+  is_for_operators = request is :ready(_, _) | :unready(_)
+  if request is not :status and is_for_operators == (seat == 0) {
+    fail Refused { reason: "not_allowed" }
+  }
+
+  match request {
+    :standby(cue) => @stand_by(cue)
+    :go(cue) => @go(cue)
+    :cancel(cue) => @cancel(cue)
+    :jump(scene) => @jump(scene)
+    :ready(cue, is_stale) => @answer(seat, cue, true, is_stale)
+    :unready(cue) => @answer(seat, cue, false)
+    :status => @report(seat)
+  }
+}
+
+fn Model.ask(edit self, seat: Int, request: Request) {
+  @carry_out(seat, request) catch refused { return @tell(seat, "ERR {refused.reason}") }
+  @tell(seat, "OK")
+}
+
+fn Model.join(edit self, seat: Int) {
+  @is_connected[seat] = true
+  @ask(seat, :status)
+  if seat != 0 { @tell(0, @crew_line()) }
+}
+
+fn Model.leave(edit self, seat: Int) {
+  @is_connected[seat] = false
+  for at in 0..@pending.size { @set_ready(at, seat, false) }
+
+  if seat != 0 { @tell(0, @crew_line()) }
 }
 
 // Ends the countdowns that are due. Followers are later on the sheet, so one pass is enough.
 fn Model.run_timers(edit self) {
   for cue in 0..cue_count {
     at = @find(cue) else continue
-    if @pending[at].due != @now or @go(cue) { continue }
-    @pending[at].due = none
-    @signal(cue, "HELD {cue}")
+    if @pending[at].due != @now { continue }
+    @go(cue) catch _ {
+      @pending[at].due = none
+      @pending[at].is_held = true
+      @signal(cue, "HELD {cue}")
+    }
   }
 }
 
-// ## The real show
-
-type Stage { show: Show, clients: List<ClientId>, joins: Int, heard: List<Text> = ["", "", "", ""] }
-
-fn role_of(seat: Int) -> Role {
-  if seat == 0 { :manager } else { :operator(sheet.Word(seat_roles[seat])) }
-}
-
-fn time_at(ms: Int) -> MonotonicTime { MonotonicTime.distant_past() + Duration.from_ms(ms) }
-
-fn Stage.reconnect(edit self, seat: Int) {
-  @show.leave(@clients[seat])
-  @joins += 1
-  @clients[seat] = ClientId(@joins)
-  @show.join(@clients[seat], role_of(seat))
-}
-
-fn Stage.run(edit self, seat: Int, line: Str, now: Int) -> Bool {
-  command = protocol.parse_command(line) else panic("it's a command")
-  _ = commands.run(edit @show, @clients[seat], command, time_at(now)) catch _ { return false }
-  true
-}
-
-// The manager's BOARD and CREW lines are left to main.tests.
-fn Stage.run_timers_and_listen(edit self, now: Int) {
-  for _ in 0..cue_count { @show.end_countdown(time_at(now)) }
-
-  signals = @show.take_events().filter(event => event is not :readiness(_, _) | :crew(_))
-  for seat in 0..4 {
-    @heard[seat].add(protocol.event_lines(signals, role_of(seat)))
+fn Model.line_for(self, request: Request) -> Text {
+  match request {
+    :standby(cue) => "standby {cue}"
+    :go(cue) => "go {cue}"
+    :cancel(cue) => "cancel {cue}"
+    :jump(scene) => "jump {scene}"
+    :ready(cue, is_stale) => {
+      call = @pending.first_where(pending => pending.cue == cue)?.call else 0
+      "ready {cue} {call - Int(is_stale)}"
+    }
+    :unready(cue) => "unready {cue}"
+    :status => "status"
   }
 }
 
-// ## Comparing them
+// ## Comparing it with the broker
 
 type Step =
+  | ask(Seat, Request)  // The seat joins first, if it isn't connected.
+  | manage(Request)
   | standby(CueNumber)
-  | go(CueNumber)
   | standby_and_go(CueNumber)
-  | cancel(CueNumber)
-  | jump(Small)
-  | ready(Seat, CueNumber)
   | everyone_ready(CueNumber)
-  | stale_ready(Seat, CueNumber)
-  | unready(Seat, CueNumber)
+  | leave(Seat)
   | reconnect(Seat)
-  | tick
 
-fn take_step(edit stage: Stage, edit model: Model, step: Step) {
-  now = model.now
+// A production in the broker, beside its model.
+data Stage { name: Text, model: Model, clients: Map<Int, ClientId> = Map() }
+
+fn role_of(seat: Int) -> Role {
+  if seat == 0 { :manager } else { :operator(Word(seat_roles[seat])) }
+}
+
+fn Stage.join(edit self, seat: Int) {
+  if @clients.has(seat) { return }
+  @clients[seat] =
+    shared_state.change(Shared, (broker, tx) => broker.join(edit tx, @name, role_of(seat)))
+  @model.join(seat)
+}
+
+fn Stage.leave(edit self, seat: Int) {
+  client = @clients.swap_remove(seat) else return
+  shared_state.change(Shared, (broker, tx) => broker.leave(edit tx, @name, client))
+  @model.leave(seat)
+}
+
+fn Stage.ask(edit self, seat: Int, request: Request) {
+  @join(seat)
+  command = protocol.parse_command(@model.line_for(request)) else panic("it's a command")
+  shared_state.change(Shared, (broker, tx) => broker.run(edit tx, @name, @clients[seat], command))
+  @model.ask(seat, request)
+}
+
+fn Stage.take_step(edit self, step: Step) {
   match step {
-    :standby(cue) => expect stage.run(0, "standby {cue}", now) == model.stand_by(cue)
-    :go(cue) => expect stage.run(0, "go {cue}", now) == model.go(cue)
-    :standby_and_go(cue) => {
-      for part in [Step.standby(cue), Step.go(cue)] { take_step(edit stage, edit model, part) }
-    }
-    :cancel(cue) => expect stage.run(0, "cancel {cue}", now) == model.cancel(cue)
-    :jump(scene) => expect stage.run(0, "jump {scene}", now) == model.jump(scene)
-    :ready(seat, cue) => {
-      line = "ready {cue} {model.call_of(cue)}"
-      expect stage.run(seat, line, now) == model.answer(seat, cue, true)
-    }
-    :everyone_ready(cue) => for seat in 1..4 {
-      take_step(edit stage, edit model, :ready(seat, cue))
-    }
-    :stale_ready(seat, cue) =>
-      expect not stage.run(seat, "ready {cue} {model.call_of(cue) - 1}", now)
-    :unready(seat, cue) => {
-      expect stage.run(seat, "unready {cue}", now) == model.answer(seat, cue, false)
-    }
+    :ask(seat, request) => @ask(seat, request)
+    :manage(request) => @ask(0, request)
+    :standby(cue) => @ask(0, :standby(cue))
+    :standby_and_go(cue) => for request in [Request.standby(cue), :go(cue)] { @ask(0, request) }
+    :everyone_ready(cue) => for seat in 1..4 { @ask(seat, :ready(cue, false)) }
+    :leave(seat) => @leave(seat)
     :reconnect(seat) => {
-      stage.reconnect(seat)
-      for cue in 0..cue_count { _ = model.answer(seat, cue, false) }
+      @leave(seat)
+      @join(seat)
     }
-    :tick => model.now += 1
   }
 }
 
-fn Model.call_of(self, cue: Int) -> Int {
-  @pending.first_where(each => each.cue == cue)?.call else 0
-}
-
-test "everyone hears what the model says" (plans: [Plan; 4], steps: List<Step>) {
-  var model = Model { plans: copy plans[..] }
-  var stage = Stage {
-    show: Show(sheet.parse(sheet_json(plans))),
-    clients: List.filled(4, ClientId(0)),
-    joins: 0,
+fn Stage.run_timers_and_compare(edit self) {
+  for _ in 0..cue_count {
+    shared_state.change(Shared, (broker, tx) => broker.end_countdown(edit tx, @name))
   }
 
-  for seat in 0..4 { stage.reconnect(seat) }
+  @model.run_timers()
+  for seat, client in @clients {
+    outbox = shared_state.change(Shared, (broker, _) => broker.take_outbox(client))
+    expect outbox.text == replace(edit @model.heard[seat], "")
+  }
+}
 
-  for step in steps {
-    take_step(edit stage, edit model, step)
-    stage.run_timers_and_listen(model.now)
-    model.run_timers()
-    expect stage.heard == model.heard
+// Most steps are in the first production, so that it gets far into a show.
+data Turn { step: Step, stage: Small, ticks: Bool }
+
+test "everyone in two productions hears what the model says" (
+  plans: [[Plan; 4]; 2],
+  turns: List<Turn>,
+) {
+  var stages = [0, 1].map(at => Stage { name: "{at}", model: Model { plans: copy plans[at][..] } })
+  sheets = Map.of(stages, stage => (Word(stage.name), sheet.parse(sheet_json(stage.model.plans))))
+  with Shared = broker.new(sheets) {
+    for edit stage in stages {
+      for seat in 0..4 { stage.join(seat) }
+
+      stage.run_timers_and_compare()
+    }
+
+    for turn in turns {
+      stages[turn.stage / 2].take_step(turn.step)
+      for edit stage in stages { stage.run_timers_and_compare() }
+
+      if not turn.ticks { continue }
+      _ = tasks.sleep(1ms)
+      for edit stage in stages {
+        stage.model.now += 1
+        stage.run_timers_and_compare()
+      }
+    }
+
+    for edit stage in stages {
+      for seat in 0..4 { stage.ask(seat, :status) }
+
+      stage.run_timers_and_compare()
+    }
   }
 }
