@@ -10,7 +10,8 @@ const tempest: [u8] = embed "../sheets/tempest.json"
 
 const token_names = [
   "tempest/manager", "tempest/lights", "tempest/sound", "tempest/scenery",
-  "tour/lights", "tempest/pyro", "hamlet/lights",
+  "tour/manager", "tour/lights", "tour/sound", "tour/scenery",
+  "tempest/pyro", "hamlet/lights",
 ]
 
 fn token_for(name: Str) -> Text { "the-secret-of-{name}" }
@@ -434,5 +435,68 @@ test "the manager's status shows each standby and who is ready" {
       "BOARD 6 ready= waiting=scenery",
       "OK",
     ]
+  })
+}
+
+// ## Two productions
+
+// The second production's connections are "tour-manager", "tour-sound" and "tour-scenery".
+fn with_two_crews(scenario: fn()) {
+  with_crew(() => {
+    for role in ["sound", "scenery", "manager"] {
+      _ = join("tour-{role}", role, production: "tour")
+    }
+
+    scenario()
+  })
+}
+
+test "each production runs its own follow-ons" {
+  with_two_crews(() => {
+    _ = send("tour-manager", "standby 3\ngo 3")
+    wait(1s)
+    _ = send("manager", "standby 3\ngo 3")
+    wait(500ms)
+    expect receive("tour-sound")
+      == ["STANDBY 4 2 track=thunder", "FOLLOW 4 1500", "GO 4 track=thunder"]
+    expect receive("sound") == ["STANDBY 4 2 track=thunder", "FOLLOW 4 1500"]
+
+    wait(1s)
+    expect receive("sound") == ["GO 4 track=thunder"]
+    expect receive("tour-sound") == []
+  })
+}
+
+test "a jump leaves another production's readiness, countdowns and settings alone" {
+  with_two_crews(() => {
+    confirm_cue_2()
+    _ = send("manager", "standby 3\ngo 3")
+    expect send("tour-manager", "jump cave") == ["JUMP cave", "OK"]
+    wait(2s)
+    expect receive("sound") == ["STANDBY 4 3 track=thunder", "FOLLOW 4 1500", "GO 4 track=thunder"]
+    expect send("manager", "go 2") == ["GO 4", "GO 2", "OK"]
+    expect join("spare", "lights") == ["SETTINGS wash=lightning", "OK"]
+    expect receive("tour-sound") == ["JUMP cave", "SETTINGS track=surf"]
+  })
+}
+
+test "a ready doesn't count in another production, even with the same call number" {
+  with_two_crews(() => {
+    expect send("tour-manager", "standby 2") == ["STANDBY 2 1", "OK"]
+    confirm_cue_2()
+    expect send("tour-manager", "go 2") == ["ERR not_ready"]
+  })
+}
+
+test "a go isn't disturbed by another production's jump at the same moment" {
+  with_two_crews(() => {
+    confirm_cue_2()
+    _ = send("tour-manager", "standby 2")
+    lines = [("manager", "go 2"), ("tour-manager", "jump storm")]
+    replies = simulate(only: [], () => tasks.map(lines, ((who, line)) => send(who, line)))
+    expect replies[0] == ["GO 2", "OK"] and replies[1] == ["CANCEL 2", "JUMP storm", "OK"]
+    expect receive("scenery") == ["GO 2 ship=in"]
+    expect receive("tour-scenery")
+      == ["STANDBY 2 1 ship=in", "CANCEL 2", "JUMP storm", "SETTINGS ship=out trap=shut"]
   })
 }
