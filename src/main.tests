@@ -1,4 +1,5 @@
 // These tests run the real main on a simulated network and clock.
+import fake_net
 import tasks
 import server/scenarios {
   checkpoint, close, run_command, send_sigterm, wait, write_bytes, write_bytes_until,
@@ -87,6 +88,67 @@ test "a connection is closed unless its first line joins a production" {
   with_broker(() => {
     reply = write_bytes("stranger", "{line}\n", 1s)
     expect reply.bytes() == "{answer}\n" and reply.is_closed()
+  })
+}
+
+test "a client has 60 seconds to join" {
+  with_broker(() => {
+    _ = receive("prompt")
+    _ = receive("late")
+    wait(59s)
+    expect join("prompt", "lights") == ["OK"]
+
+    wait(1s)
+    reply = write_bytes("late", "", 50ms)
+    expect reply.bytes() == "" and reply.is_closed()
+    expect send("prompt", "status") == ["OK"]
+  })
+}
+
+test "sending a byte now and then doesn't add to the time to join" {
+  with_broker(() => {
+    for piece in ["j", "o", "i"] {
+      expect not write_bytes("stranger", piece, 50ms).is_closed()
+      wait(20s)
+    }
+
+    reply = write_bytes("stranger", "", 50ms)
+    expect reply.bytes() == "" and reply.is_closed()
+  })
+}
+
+test "once a client has joined, it may pause in the middle of a line" {
+  with_broker(() => {
+    _ = join("lights", "lights")
+    expect exchange("lights", "sta") == []
+    wait(1h, jumps: 10)
+    expect send("lights", "tus") == ["OK"]
+  })
+}
+
+// Sends one line from this address, on a connection of its own, and returns the first reply.
+fn send_from(address: Str, line: Str) -> Text {
+  fake_net.at(address)
+  :ok(socket) = Net.connect("127.0.0.1", scenarios.port) else panic("the broker is listening")
+  _ = Net.write(socket, "{line}\n")
+  var reply = List<u8>()
+  _ = Net.read(socket, edit reply, 1024)
+  reply.utf8_lossy()
+}
+
+test "an address that keeps guessing has to wait, but can't lock out the crew" {
+  with_broker(() => {
+    // Both are public addresses, since private ones aren't limited.
+    (guesser, neighbor) = (fake_net.nth_address(1), fake_net.nth_address(3))
+    guess = "join tempest manager guess"
+    for _ in 0..30 { expect send_from(guesser, guess) == "ERR bad_token\n" }
+
+    expect send_from(guesser, guess) == "ERR try_later\n"
+    expect send_from(neighbor, guess) == "ERR bad_token\n"
+    expect send_from(guesser, "join tempest lights {token_for("tempest/lights")}") == "OK\n"
+
+    wait(2s)
+    expect send_from(guesser, guess) == "ERR bad_token\n"
   })
 }
 

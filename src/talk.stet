@@ -2,6 +2,7 @@
 import net
 import shared_state
 import sockets { Sockets }
+import tasks
 import server/auth_throttle
 import server/config
 import server/listener
@@ -10,6 +11,7 @@ import ./protocol
 import ./show { ClientId }
 
 const max_line_size = 1024
+const time_to_join = 60s
 
 // How long a client's machine may be unresponsive before it counts as disconnected.
 const max_silence = 5s
@@ -29,8 +31,10 @@ fn leave(production: Str, client: ClientId) {
 
 pub fn handle_connection(edit connection: listener.Connection, tokens: config.Tokens) {
   connection.mark_idle()
-  join = protocol.parse_join(connection.read_line(max_line_size))
-    else return connection.send("ERR join_first\n")
+
+  // The listener's own timeout starts again with each byte.
+  first_line = tasks.limit_waits(time_to_join, () => connection.read_line(max_line_size))
+  join = protocol.parse_join(first_line) else return connection.send("ERR join_first\n")
 
   match auth_throttle.verify_token_text(connection.socket, join.token, tokens) {
     :valid(name) if name == join.token_name() => {}

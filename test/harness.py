@@ -9,8 +9,8 @@ PORT = int(os.environ["PORT"])
 
 
 @contextlib.contextmanager
-def running_broker(sheet):
-    """Serves `sheet` as the production "play"."""
+def running_broker(sheet, before_start=None):
+    """Serves `sheet` as the production "play". `before_start` runs in the broker's process."""
     os.mkdir("sheets")
     with open("sheets/play.json", "w") as file:
         json.dump(sheet, file)
@@ -21,6 +21,7 @@ def running_broker(sheet):
         [os.environ["PROGRAM"], "--listen", f"127.0.0.1:{PORT}", "--sheets", "sheets"],
         env={**os.environ, "CUE_TOKENS": tokens},
         stdout=subprocess.PIPE,
+        preexec_fn=before_start,
     )
     try:
         assert server.stdout.readline().startswith(b"listening")
