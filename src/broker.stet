@@ -57,6 +57,7 @@ pub fn Broker.leave(edit self, edit tx: Tx, production: Str, client: ClientId) {
 }
 
 pub fn Broker.run(edit self, edit tx: Tx, production: Str, client: ClientId, command: Command) {
+  if command is :go(_) { @drop_slow_clients(edit tx, production) }
   edit show = @shows.at_to_edit(production)
   role = show.crew.get(client) else return  // It has just been dropped for being slow.
   report = commands.run(edit show, client, command, Clock.monotonic()) catch refusal {
@@ -76,13 +77,24 @@ fn Broker.announce(edit self, edit tx: Tx, production: Str) {
     events = @shows.at_to_edit(production).take_events()
     if events.is_empty() { return }
     for client, role in copy @shows.at(production).crew {
-      if @outboxes.at(client).text.size > max_backlog {
+      if @is_slow(client) {
         @drop_slow_client(edit tx, production, client)
       } else {
         @tell(edit tx, client, protocol.event_lines(events, role))
       }
     }
   }
+}
+
+fn Broker.is_slow(self, client: ClientId) -> Bool { @outboxes.at(client).text.size > max_backlog }
+
+// This comes before a go, which mustn't count the ready of an operator who won't be sent it.
+fn Broker.drop_slow_clients(edit self, edit tx: Tx, production: Str) {
+  slow_clients = @shows.at(production).crew.keys().filter(client => @is_slow(client))
+  if slow_clients.is_empty() { return }
+  for client in slow_clients { @drop_slow_client(edit tx, production, client) }
+
+  @announce(edit tx, production)
 }
 
 // The client leaves the show now, and not when its task next runs, since that task may be stuck in
@@ -109,6 +121,7 @@ pub fn run_timer(production: Str) {
 }
 
 pub fn Broker.end_countdown(edit self, edit tx: Tx, production: Str) {
+  @drop_slow_clients(edit tx, production)
   @shows.at_to_edit(production).end_countdown(Clock.monotonic())
   @announce(edit tx, production)
 }

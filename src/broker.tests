@@ -4,6 +4,7 @@ fn wide_sheet() -> Sheet {
   changes = Map.of_pairs([(Word("scenery"), settings)])
   cues: List<sheet.Cue> = [
     sheet.Cue { name: "wide", changes },
+    sheet.Cue { name: "lead", changes, follow_ons: Map.of_pairs([(Word("trap"), 0ms)]) },
     sheet.Cue { name: "trap", changes, needs_confirmation: true },
   ]
   Sheet.new(changes, [sheet.Scene { name: "a", cues }])
@@ -34,4 +35,33 @@ test "a client that falls too far behind loses its ready at once, and the rest c
 
   broker.leave(edit tx, "p", slow)
   expect not broker.has_output(manager)
+}
+
+test "a ready doesn't clear a go that its operator is too far behind to be sent" {
+  var broker = Broker {}, tx = Tx.for_test()
+  broker.shows.put("p", Show(wide_sheet()))
+  manager = broker.join(edit tx, "p", :manager)
+  slow = broker.join(edit tx, "p", :operator("scenery"))
+  broker.run(edit tx, "p", manager, :standby("lead"))
+  broker.run(edit tx, "p", manager, :go("lead"))
+  broker.run(edit tx, "p", slow, :ready("trap", events.Call(2)))
+
+  // The go is the very next event after the one that takes the backlog past 1 MB.
+  var is_on_standby = false
+  while broker.outboxes.at(slow).text.size <= 1 << 20 {
+    broker.run(edit tx, "p", manager, if is_on_standby { :go("wide") } else { :standby("wide") })
+    is_on_standby = not is_on_standby
+    expect broker.shows.at("p").standbys["trap"].ready.has(slow)
+  }
+
+  _ = broker.take_outbox(manager)
+  withdrawal = "BOARD trap ready= waiting=scenery\nCREW scenery=0\n"
+  is_by_hand = each(true, false)
+  if is_by_hand {
+    broker.run(edit tx, "p", manager, :go("trap"))
+    expect broker.take_outbox(manager).text == "{withdrawal}ERR not_ready\n"
+  } else {
+    broker.end_countdown(edit tx, "p")
+    expect broker.take_outbox(manager).text == "{withdrawal}HELD trap\n"
+  }
 }
