@@ -61,6 +61,7 @@ test "the broker doesn't start without good cue sheets and tokens" {
     ("bad/tempest.json", tempest),
     ("good/tempest.json", tempest),
     ("none/notes.txt", ""),
+    ("none/.tempest.json", tempest),
   ]
   scenarios.run(main, autostart: false, files: files, () => {
     bad = run_command("--listen 127.0.0.1:8090 --sheets bad")
@@ -80,6 +81,11 @@ test "a connection is closed unless its first line joins a production" {
     ("go 1", "ERR join_first"),
     ("join tempest manager", "ERR join_first"),
     ("join tempest manager guess", "ERR bad_token"),
+    ("join hamlet lights guess", "ERR bad_token"),  // A stranger can't learn which names exist.
+    ("join tempest pyro guess", "ERR bad_token"),
+    ("join tempest manager the-secret-of-tempest/manage", "ERR bad_token"),
+    ("join tempest manager the-secret-of-tour/manager", "ERR bad_token"),
+    ("join tempest sound the-secret-of-tempest/lights", "ERR bad_token"),
     ("join tempest manager the-secret-of-tempest/lights", "ERR bad_token"),
     ("join tempest lights the-secret-of-tour/lights", "ERR bad_token"),
     ("join hamlet lights the-secret-of-hamlet/lights", "ERR no_such_production"),
@@ -88,6 +94,21 @@ test "a connection is closed unless its first line joins a production" {
   with_broker(() => {
     reply = write_bytes("stranger", "{line}\n", 1s)
     expect reply.bytes() == "{answer}\n" and reply.is_closed()
+  })
+}
+
+test "a token is never repeated or logged, wherever it's typed" {
+  with_crew(() => {
+    since = checkpoint()
+    token = token_for("tempest/lights")
+    expect send("early", token) == ["ERR join_first"]
+    expect send("muddled", "join tempest {token} lights") == ["ERR bad_token"]
+    expect send("wrong", "join tempest sound {token}") == ["ERR bad_token"]
+    expect join("spare", "lights") == ["OK"]
+    expect join("spare", "lights") == ["ERR bad_command"]
+    expect send("spare", "unready {token}") == ["ERR no_such_cue"]
+    expect receive("manager") == ["CREW lights=2 sound=1 scenery=1"]
+    expect since.places_reached(token) == []
   })
 }
 
@@ -288,6 +309,32 @@ test "disconnecting withdraws a ready, and coming back doesn't restore it" {
       == ["BOARD 2 ready=sound waiting=scenery", "CREW lights=1 sound=1 scenery=0"]
     _ = join("scenery", "scenery")
     expect send("manager", "go 2") == ["CREW lights=1 sound=1 scenery=1", "ERR not_ready"]
+  })
+}
+
+test "an operator whom the broker disconnects loses their ready too" {
+  with_crew(() => {
+    confirm_cue_2()
+    expect send("scenery", "x".repeat(2000)) == ["BYE line_too_long"]
+    expect send("manager", "go 2").last() == "ERR not_ready"
+  })
+}
+
+test "a line that's nearly a command does nothing" {
+  with_crew(() => {
+    confirm_cue_2()
+    for line in ["", "go", "go 2 later", "GO 2", "go 2,3", "cancel 2 3", "jump cave now"] {
+      expect send("manager", line) == ["ERR bad_command"]
+    }
+
+    for line in ["ready 2", "ready 2 one", "ready 2 99999999999999999999", "unready 2 1"] {
+      expect send("scenery", line) == ["ERR bad_command"]
+    }
+
+    // This may have been the start of "go 21".
+    _ = exchange("manager", "go 2")
+    close("manager")
+    expect receive("scenery") == []
   })
 }
 
