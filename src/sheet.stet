@@ -44,6 +44,28 @@ pub type Sheet {
 }
   claim every name, cue in @cues { cue.name == name }
 
+  // A go reads `cues` and a jump reads `scenes`. They hold the very same cues, in the same order.
+  claim holds_exactly(@cues, cues_of(@scenes))
+
+  // A cue only starts later ones, so it can never put itself back on standby.
+  claim starts_only_later_cues(@cues)
+
+spec fn holds_exactly(by_name: Map<Word, Frozen<Cue>>, cues: [Cue]) -> Bool {
+  by_name.size == cues.size
+    and every at, cue in cues { identical(by_name.entry_list()[at].value, Frozen.of(cue)) }
+}
+
+spec fn starts_only_later_cues(cues: Map<Word, Frozen<Cue>>) -> Bool {
+  every name, cue in cues {
+    every follower, delay in cue.follow_ons {
+      cues.position(name) is some(lead)
+        and cues.position(follower) is some(at)
+        and lead < at
+        and delay >= 0ms
+    }
+  }
+}
+
 pub fn Sheet.position_of(self, cue: Word) -> Int {
   @cues.position(cue) else panic("the cue is on this sheet")
 }
@@ -122,17 +144,25 @@ pub fn parse(source: [u8]) -> Sheet fails BadSheet {
 
 pub fn Sheet.new(take departments: Map<Word, Settings>, take scenes: List<Scene>) -> Sheet
     fails BadSheet {
+  claim if succeeds {
+    identical(result.departments, departments) and identical(result.scenes, scenes)
+  }
+
   if departments.has(Word(manager_name)) {
     fail BadSheet { problem: "a department can't be called {manager_name}" }
   }
 
   var scene_names = Set<Word>(), cues = Map<Word, Frozen<Cue>>()
-  for scene in scenes {
+  for done, scene in scenes {
+    invariant holds_exactly(cues, cues_of(scenes[..done]))
+
     if not scene_names.add(scene.name) {
       fail BadSheet { problem: "two scenes are called {scene.name}" }
     }
 
-    for cue in scene.cues {
+    for at, cue in scene.cues {
+      invariant holds_exactly(cues, cues_of(scenes[..done]) + scene.cues[..at])
+
       if cues.has(cue.name) { fail BadSheet { problem: "two cues are called {cue.name}" } }
       check_changes(cue, departments)
       cues[cue.name] = Frozen.of(cue)
@@ -164,6 +194,8 @@ fn check_changes(cue: Cue, departments: Map<Word, Settings>) fails BadSheet {
 // A cue starts only later ones, so a chain always ends. And only one cue starts it, so that how
 // often it goes doesn't depend on timing.
 fn check_follow_ons(cues: Map<Word, Frozen<Cue>>) fails BadSheet {
+  claim if succeeds { starts_only_later_cues(cues) }
+
   var earlier = Set<Word>(), started = Set<Word>()
   for name, cue in cues {
     earlier.add(name)
