@@ -46,11 +46,30 @@ pub type Show {
     standby.cue.name == name and @sheet.cues.get(name) is some(cue) and identical(cue, standby.cue)
   }
 
+  // The sheet never changes, and an event is never lost or altered while it waits to be sent.
+  claim every method { identical(@sheet, old @sheet) }
+  claim every method except [take_events] {
+    (old @events).size <= @events.size
+      and every at, event in old @events { identical(@events[at], event) }
+  }
+
   // **Confirmation.** Whatever makes a cue go, it was on standby, with any confirmation it needs.
   claim every method {
     every at in (old @events).size..@events.size {
       if @events[at] is :go(cue) { is_cleared(old self, cue) }
     }
+  }
+
+  // **Once for each standby.** A go or a cancel uses the standby up, and one change has one go at
+  // most.
+  claim every method {
+    every at in (old @events).size..@events.size {
+      if @events[at] is :go(cue) | :cancel(cue) { not @standbys.has(cue.name) }
+    }
+  }
+
+  claim every method {
+    every at in (old @events).size + 1..@events.size { @events[at] is not :go(_) }
   }
 
   // **Disconnecting.** Only someone who's connected can be ready.
@@ -186,29 +205,33 @@ pub fn Show.go(edit self, name: Word, now: MonotonicTime) fails Refusal {
     if @events[at] is :go(cue) { cue.name == name }
   }
 
+  claim if succeeds {
+    @events.get((old @events).size) is some(:go(cue)) and cue.name == name
+  }
+
   standby = @pending(name)
   if not standby.may_go(@crew) { fail Refusal.not_ready }
   cue = standby.cue
   @standbys.retain((other, _) => other != name)
   @events.push(:go(cue))
+  put_in_place(edit @settings, cue)
+  @start_follow_ons(cue, now)
+}
+
+fn put_in_place(edit in_place: Map<Word, Frozen<Settings>>, cue: Cue) {
   for department, changes in cue.changes {
-    edit current = @settings.get_or_insert(department, Frozen.of(Map()))
+    edit current = in_place.get_or_insert(department, Frozen.of(Map()))
     current.edit_value(settings => sheet.apply(edit settings, changes))
-  }
-
-  for follower, delay in cue.follow_ons {
-    invariant @events.size > (old @events).size
-    invariant @events[(old @events).size] is :go(gone) and identical(gone, cue)
-    invariant every at in (old @events).size + 1..@events.size { @events[at] is not :go(_) }
-    invariant every other, pending in @standbys {
-      every client in pending.ready { is_ready(old self, other, pending.call, client) }
-    }
-
-    @start_countdown(follower, delay, now)
   }
 }
 
 pub fn Show.cancel(edit self, name: Word) fails Refusal {
+  claim succeeds == (old @standbys).has(name)
+  claim if fails { identical(self, old self) }
+  claim if succeeds {
+    @events.get((old @events).size) is some(:cancel(cue)) and cue.name == name
+  }
+
   cue = @pending(name).cue
   @standbys.retain((other, _) => other != name)
   @events.push(:cancel(cue))
@@ -263,6 +286,18 @@ pub fn Show.jump(edit self, scene: Word) fails Refusal {
 }
 
 // ## Cues that follow others
+
+fn Show.start_follow_ons(edit self, lead: Cue, now: MonotonicTime) {
+  claim every at in (old @events).size..@events.size {
+    @events[at] is :standby(_, _) | :follow(_, _)
+  }
+
+  claim every name: Word {
+    @standbys.has(name) == ((old @standbys).has(name) or lead.follow_ons.has(name))
+  }
+
+  for follower, delay in lead.follow_ons { @start_countdown(follower, delay, now) }
+}
 
 // A follower that's already on standby keeps its readiness, so the manager can gather that first.
 fn Show.start_countdown(edit self, name: Word, delay: Duration, now: MonotonicTime) {
