@@ -72,6 +72,19 @@ pub type Show {
     every at in (old @events).size + 1..@events.size { @events[at] is not :go(_) }
   }
 
+  // **Call numbers.** Each standby's number is higher than that of any before it.
+  claim every _, standby in @standbys { Int(standby.call) <= @calls_made }
+  claim every method { has_only_new_calls(old self, self) }
+
+  // A cue only gets on standby, or gets another number, by a signal that gives that number.
+  claim every method {
+    every name, standby in @standbys {
+      has_call(old self, name, standby.call) or any at in (old @events).size..@events.size {
+        @events[at] is :standby(cue, call) and cue.name == name and call == standby.call
+      }
+    }
+  }
+
   // **Disconnecting.** Only someone who's connected can be ready.
   claim every _, standby in @standbys {
     every client in standby.ready { @crew.has(client) }
@@ -89,6 +102,21 @@ spec fn is_cleared(show: Show, cue: Cue) -> Bool {
   not cue.needs_confirmation or every department, _ in cue.changes {
     any client in standby.ready { show.crew.get(client) == :operator(department) }
   }
+}
+
+spec fn has_only_new_calls(before: Show, after: Show) -> Bool {
+  before.calls_made <= after.calls_made and every at in before.events.size..after.events.size {
+    if after.events[at] is :standby(_, call) {
+      before.calls_made < Int(call) <= after.calls_made
+        and every earlier in before.events.size..at {
+          if after.events[earlier] is :standby(_, other) { Int(other) < Int(call) }
+        }
+    }
+  }
+}
+
+spec fn has_call(show: Show, name: Word, call: Call) -> Bool {
+  show.standbys.get(name) is some(standby) and standby.call == call
 }
 
 spec fn is_ready(show: Show, name: Word, call: Call, client: ClientId) -> Bool {
