@@ -85,6 +85,11 @@ pub type Show {
     }
   }
 
+  // **Countdowns.** Only a go starts a countdown or moves its end.
+  claim every method except [go, end_countdown, start_follow_ons, start_countdown] {
+    every name, _ in @standbys { due_time(self, name) == due_time(old self, name) }
+  }
+
   // **Disconnecting.** Only someone who's connected can be ready.
   claim every _, standby in @standbys {
     every client in standby.ready { @crew.has(client) }
@@ -99,6 +104,7 @@ pub type Show {
 
 spec fn is_cleared(show: Show, cue: Cue) -> Bool {
   standby = show.standbys.get(cue.name) else return false
+  if not identical(standby.cue, Frozen.of(cue)) { return false }
   not cue.needs_confirmation or every department, _ in cue.changes {
     any client in standby.ready { show.crew.get(client) == :operator(department) }
   }
@@ -217,6 +223,8 @@ pub fn Show.stand_by(edit self, name: Word) fails Refusal {
 }
 
 fn Show.warn(edit self, name: Word) {
+  proved require not @standbys.has(name)
+
   cue = @sheet.cues[name]
   @calls_made += 1
   call = Call(@calls_made)
@@ -235,6 +243,10 @@ pub fn Show.go(edit self, name: Word, now: MonotonicTime) fails Refusal {
 
   claim if succeeds {
     @events.get((old @events).size) is some(:go(cue)) and cue.name == name
+  }
+
+  claim if succeeds {
+    has_started_countdowns(old self, self, @sheet.cues[name], now)
   }
 
   standby = @pending(name)
@@ -315,7 +327,20 @@ pub fn Show.jump(edit self, scene: Word) fails Refusal {
 
 // ## Cues that follow others
 
+spec fn due_time(show: Show, name: Word) -> MonotonicTime? {
+  if show.standbys.get(name) is some(standby) and standby.timing is :due(due) { due } else { none }
+}
+
+// Each of the lead's followers is due after its delay, and no other countdown has started or moved.
+spec fn has_started_countdowns(before: Show, after: Show, lead: Cue, now: MonotonicTime) -> Bool {
+  every follower, delay in lead.follow_ons { due_time(after, follower) == now + delay }
+    and every name, _ in after.standbys {
+      lead.follow_ons.has(name) or due_time(after, name) == due_time(before, name)
+    }
+}
+
 fn Show.start_follow_ons(edit self, lead: Cue, now: MonotonicTime) {
+  claim has_started_countdowns(old self, self, lead, now)
   claim every at in (old @events).size..@events.size {
     @events[at] is :standby(_, _) | :follow(_, _)
   }
@@ -324,11 +349,26 @@ fn Show.start_follow_ons(edit self, lead: Cue, now: MonotonicTime) {
     @standbys.has(name) == ((old @standbys).has(name) or lead.follow_ons.has(name))
   }
 
-  for follower, delay in lead.follow_ons { @start_countdown(follower, delay, now) }
+  for follower, delay in lead.follow_ons {
+    invariant every name: Word {
+      if lead.follow_ons.get(name) is some(wait) and not _rest.has(name) {
+        due_time(self, name) == now + wait
+      } else {
+        identical(@standbys.get(name), (old @standbys).get(name))
+      }
+    }
+
+    @start_countdown(follower, delay, now)
+  }
 }
 
 // A follower that's already on standby keeps its readiness, so the manager can gather that first.
 fn Show.start_countdown(edit self, name: Word, delay: Duration, now: MonotonicTime) {
+  claim due_time(self, name) == now + delay
+  claim every other: Word {
+    other == name or identical(@standbys.get(other), (old @standbys).get(other))
+  }
+
   if not @standbys.has(name) { @warn(name) }
   edit standby = @standbys[name]
   standby.timing = :due(now + delay)
@@ -341,6 +381,10 @@ pub data Countdown { cue: Word, due: MonotonicTime }
 pub fn Show.next_countdown(self) -> Countdown? {
   claim if result is some(next) {
     @standbys.get(next.cue) is some(standby) and standby.timing == :due(next.due)
+  }
+
+  claim every _, standby in @standbys {
+    if standby.timing is :due(due) { result is some(next) and next.due <= due }
   }
 
   countdowns = @standbys.filter_map((cue, standby) => {
@@ -357,6 +401,21 @@ pub fn Show.end_countdown(edit self, now: MonotonicTime) {
     if @events[at] is :go(cue) {
       (old @standbys).get(cue.name) is some(standby) and standby.timing is :due(due) and due <= now
     }
+  }
+
+  // It's never left waiting either. If any countdown has ended, a cue goes or is held.
+  claim every _, standby in old @standbys {
+    if standby.timing is :due(due) and due <= now {
+      @events.get((old @events).size) is some(:go(_) | :held(_))
+    }
+  }
+
+  claim match @events.get((old @events).size) {
+    some(:go(cue)) => has_started_countdowns(old self, self, cue, now)
+    some(:held(cue)) => not is_cleared(old self, cue) and every name: Word {
+      due_time(self, name) == if name == cue.name { none } else { due_time(old self, name) }
+    }
+    else => identical(self, old self)
   }
 
   Countdown { cue: name, due } = @next_countdown() else return
