@@ -29,6 +29,9 @@ pub data Standby {
   timing: Timing = :on_call,
 }
 
+// Settings, by department.
+pub type InPlace = Map<Word, Frozen<Settings>>
+
 pub type Show {
   pub readonly sheet: Frozen<Sheet>,
   pub readonly crew: Map<ClientId, Role> = Map(),     // Everyone who is connected now.
@@ -36,7 +39,7 @@ pub type Show {
 
   // What each department has been told to put in place. It starts empty, because a broker that's
   // restarted in the middle of a show mustn't pass off the opening settings as current.
-  pub readonly settings: Map<Word, Frozen<Settings>> = Map(),
+  pub readonly settings: InPlace = Map(),
 
   calls_made: Int = 0,
   events: List<Event> = [],  // What the crew has yet to be told.
@@ -89,6 +92,9 @@ pub type Show {
   claim every method except [go, end_countdown, start_follow_ons, start_countdown] {
     every name, _ in @standbys { due_time(self, name) == due_time(old self, name) }
   }
+
+  // **Settings.** Only a go or a jump changes what's in place.
+  claim every method except [go, end_countdown, jump] { identical(@settings, old @settings) }
 
   // **Disconnecting.** Only someone who's connected can be ready.
   claim every _, standby in @standbys {
@@ -249,6 +255,8 @@ pub fn Show.go(edit self, name: Word, now: MonotonicTime) fails Refusal {
     has_started_countdowns(old self, self, @sheet.cues[name], now)
   }
 
+  claim if succeeds { has_played(old @settings, @settings, @sheet.cues[name]) }
+
   standby = @pending(name)
   if not standby.may_go(@crew) { fail Refusal.not_ready }
   cue = standby.cue
@@ -258,8 +266,38 @@ pub fn Show.go(edit self, name: Word, now: MonotonicTime) fails Refusal {
   @start_follow_ons(cue, now)
 }
 
-fn put_in_place(edit in_place: Map<Word, Frozen<Settings>>, cue: Cue) {
+spec fn value_in(in_place: InPlace, department: Word, setting: Word) -> Word? {
+  (try in_place.get(department)).get(setting)
+}
+
+spec fn value_once_played(before: InPlace, cue: Cue, department: Word, setting: Word) -> Word? {
+  cue.changes.get(department)?.get(setting) else value_in(before, department, setting)
+}
+
+// The cue's changes have been made, and no others.
+spec fn has_played(before: InPlace, after: InPlace, cue: Cue) -> Bool {
+  every department: Word {
+    every setting: Word {
+      value_in(after, department, setting) == value_once_played(before, cue, department, setting)
+    }
+  }
+}
+
+fn put_in_place(edit in_place: InPlace, cue: Cue) {
+  claim has_played(old in_place, in_place, cue)
+
   for department, changes in cue.changes {
+    invariant every other: Word {
+      every setting: Word {
+        value_in(in_place, other, setting)
+          == if _rest.has(other) {
+            value_in(old in_place, other, setting)
+          } else {
+            value_once_played(old in_place, cue, other, setting)
+          }
+      }
+    }
+
     edit current = in_place.get_or_insert(department, Frozen.of(Map()))
     current.edit_value(settings => sheet.apply(edit settings, changes))
   }
@@ -284,7 +322,12 @@ fn Show.pending(self, name: Word) -> read Standby fails Refusal {
 
 // ## Jumping
 
-spec fn is_right_before(plan: Sheet, scene: Word, department: Word, settings: Settings) -> Bool {
+pub spec fn is_right_before(
+  plan: Sheet,
+  scene: Word,
+  department: Word,
+  settings: Settings,
+) -> Bool {
   position = plan.scenes.find_where(other => other.name == scene) else return false
   opening = plan.departments.get(department) else return false
   sheet.is_left_by(settings, opening, sheet.cues_of(plan.scenes[..position]), department)
@@ -298,6 +341,15 @@ pub fn Show.jump(edit self, scene: Word) fails Refusal {
   // **Pending cues.** Only a cue on standby can go, and none is left there.
   claim if succeeds { @standbys.is_empty() }
 
+  // Nobody is left standing by for a cue that will never go.
+  claim if succeeds {
+    every name, _ in old @standbys {
+      any at in (old @events).size..@events.size {
+        @events[at] is :cancel(cue) and cue.name == name
+      }
+    }
+  }
+
   // **Settings.** Every department gets settings, and all that are sent are right.
   claim if succeeds {
     every department, _ in @sheet.departments {
@@ -309,6 +361,13 @@ pub fn Show.jump(edit self, scene: Word) fails Refusal {
 
   claim every at in (old @events).size..@events.size {
     if @events[at] is :settings(to, settings) { is_right_before(@sheet, scene, to, settings) }
+  }
+
+  // The show keeps the same settings, for those who join later.
+  claim if succeeds {
+    every department, _ in @sheet.departments {
+      @settings.get(department) is some(kept) and is_right_before(@sheet, scene, department, kept)
+    }
   }
 
   earlier_scenes =
@@ -411,10 +470,13 @@ pub fn Show.end_countdown(edit self, now: MonotonicTime) {
   }
 
   claim match @events.get((old @events).size) {
-    some(:go(cue)) => has_started_countdowns(old self, self, cue, now)
-    some(:held(cue)) => not is_cleared(old self, cue) and every name: Word {
-      due_time(self, name) == if name == cue.name { none } else { due_time(old self, name) }
-    }
+    some(:go(cue)) =>
+      has_started_countdowns(old self, self, cue, now) and has_played(old @settings, @settings, cue)
+    some(:held(cue)) => not is_cleared(old self, cue)
+      and identical(@settings, old @settings)
+      and every name: Word {
+        due_time(self, name) == if name == cue.name { none } else { due_time(old self, name) }
+      }
     else => identical(self, old self)
   }
 

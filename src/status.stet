@@ -1,9 +1,21 @@
 // How a show stands now, for a client that has just joined or that asks.
 import ./events { Event }
-import ./show { Show }
+import ./sheet { Word }
+import ./show { ClientId, Show, is_right_before }
 
-// The events that would bring someone who had heard nothing up to date. They never include a go.
+// The events that would bring someone who had heard nothing up to date.
 pub fn of(show: Show, now: MonotonicTime) -> List<Event> {
+  claim every event in result { event is not :go(_) }
+
+  // They give all of the settings that the show keeps, and no others.
+  claim every department, _ in show.settings {
+    any event in result { event is :settings(to, _) and to == department }
+  }
+
+  claim every event in result {
+    if event is :settings(to, settings) { identical(show.settings.get(to), some(settings)) }
+  }
+
   var events: List<Event> = [show.roll_call()]
   for department, settings in show.settings { events.push(:settings(department, settings)) }
 
@@ -19,4 +31,30 @@ pub fn of(show: Show, now: MonotonicTime) -> List<Event> {
   }
 
   events
+}
+
+// An operator who joins after a jump is given settings, and they're right for that scene. Nothing
+// calls this, and it's only here to be proved.
+pub fn latecomer_gets_the_jump(
+  edit show: Show,
+  scene: Word,
+  client: ClientId,
+  department: Word,
+  now: MonotonicTime,
+) -> ProofOnly<Bool> {
+  require not show.crew.has(client)
+  claim if succeeds { result }
+
+  show.jump(scene)
+  _ = show.take_events()
+  show.join(client, :operator(department))
+  report = of(show, now)
+  proof_only(
+    any event in report { event is :settings(to, _) and to == department }
+      and every event in report {
+        if event is :settings(to, settings) and to == department {
+          is_right_before(show.sheet, scene, department, settings)
+        }
+      }
+  )
 }
