@@ -1,7 +1,7 @@
 // What a client can ask of its show, and who may ask it.
 import ./events { Call, Event }
 import ./sheet { Word }
-import ./show { ClientId, Refusal, Show }
+import ./show { ClientId, Refusal, Show, is_cleared, is_ready, leaves_others_alone }
 import ./status
 
 pub type Command =
@@ -13,9 +13,54 @@ pub type Command =
   | unready(cue: Word)
   | status
 
+spec fn has_called_nothing(before: Show, after: Show) -> Bool {
+  identical(after.settings, before.settings)
+    and every at in before.events.size..after.events.size { after.events[at] is :readiness(_, _) }
+    and every name: Word {
+      after.standbys.get(name)?.call == before.standbys.get(name)?.call
+        and after.standbys.get(name)?.timing == before.standbys.get(name)?.timing
+    }
+}
+
 // Returns any events that are for this client alone.
 pub fn run(edit show: Show, client: ClientId, command: Command, now: MonotonicTime) -> List<Event>
     fails Refusal {
+  spec role = (old show).crew.get(client)
+  claim if fails { identical(show, old show) }
+
+  // Only the manager calls cues, only an operator answers, and nobody else is told `not_allowed`.
+  claim (fails :not_allowed) == match command {
+    :standby(_) | :go(_) | :cancel(_) | :jump(_) => role != :manager
+    :ready(_, _) | :unready(_) => role is not some(:operator(_))
+    :status => false
+  }
+
+  // Whatever an operator sends, nothing moves on stage, and nobody else's answer changes.
+  claim if role != :manager {
+    has_called_nothing(old show, show) and leaves_others_alone(old show, show, client)
+  }
+
+  // Whatever a manager sends, nobody becomes ready.
+  claim if role == :manager {
+    every name, standby in show.standbys {
+      every other in standby.ready { is_ready(old show, name, standby.call, other) }
+    }
+  }
+
+  // A manager's go for a cleared cue is accepted, and so is the ready of an operator who's in it.
+  claim if role == :manager
+      and command is :go(name)
+      and (old show).standbys.get(name) is some(standby) {
+    succeeds == is_cleared(old show, standby.cue)
+  }
+
+  claim if role is some(:operator(department)) and command is :ready(name, call) {
+    succeeds
+      == ((old show).standbys.get(name) is some(standby)
+        and standby.call == call
+        and standby.cue.changes.has(department))
+  }
+
   match (show.crew[client], command) {
     (:manager, :standby(cue)) => show.stand_by(cue)
     (:manager, :go(cue)) => show.go(cue, now)

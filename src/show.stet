@@ -42,7 +42,7 @@ pub type Show {
   pub readonly settings: InPlace = Map(),
 
   calls_made: Int = 0,
-  events: List<Event> = [],  // What the crew has yet to be told.
+  pub readonly events: List<Event> = [],  // What the crew has yet to be told.
 }
   // A pending cue is the sheet's own, so it can't lose a department or its need for confirmation.
   claim every name, standby in @standbys {
@@ -101,6 +101,16 @@ pub type Show {
     every client in standby.ready { @crew.has(client) }
   }
 
+  // **Answering.** Only an operator of one of the cue's own departments can be ready for it.
+  claim every _, standby in @standbys {
+    every client in standby.ready {
+      @crew.get(client) is some(:operator(department)) and standby.cue.changes.has(department)
+    }
+  }
+
+  // Nobody's role changes while they're connected.
+  claim every method except [join, leave] { identical(@crew, old @crew) }
+
   // Only answering makes someone ready, so a ready never comes back, or carries over to a new call.
   claim every method except [mark_ready] {
     every name, standby in @standbys {
@@ -108,7 +118,7 @@ pub type Show {
     }
   }
 
-spec fn is_cleared(show: Show, cue: Cue) -> Bool {
+pub spec fn is_cleared(show: Show, cue: Cue) -> Bool {
   standby = show.standbys.get(cue.name) else return false
   if not identical(standby.cue, Frozen.of(cue)) { return false }
   not cue.needs_confirmation or every department, _ in cue.changes {
@@ -131,8 +141,19 @@ spec fn has_call(show: Show, name: Word, call: Call) -> Bool {
   show.standbys.get(name) is some(standby) and standby.call == call
 }
 
-spec fn is_ready(show: Show, name: Word, call: Call, client: ClientId) -> Bool {
+pub spec fn is_ready(show: Show, name: Word, call: Call, client: ClientId) -> Bool {
   show.standbys.get(name) is some(standby) and standby.call == call and standby.ready.has(client)
+}
+
+// Everyone but this client has the same role, and is ready for the same standbys.
+pub spec fn leaves_others_alone(before: Show, after: Show, client: ClientId) -> Bool {
+  every other: ClientId {
+    if other != client {
+      after.crew.get(other) == before.crew.get(other) and every name: Word {
+        after.standbys.get(name)?.ready.has(other) == before.standbys.get(name)?.ready.has(other)
+      }
+    }
+  }
 }
 
 pub fn Show.new(take sheet: Sheet) -> Show { Show { sheet: Frozen.of(sheet) } }
@@ -143,6 +164,8 @@ pub fn Show.take_events(edit self) -> List<Event> { replace(edit @events, []) }
 
 pub fn Show.join(edit self, client: ClientId, role: Role) fails Refusal {
   require not @crew.has(client)
+  claim if succeeds { @crew.get(client) == role }
+  claim leaves_others_alone(old self, self, client)
 
   if role is :operator(department) and not @sheet.departments.has(department) {
     fail Refusal.no_such_department
@@ -154,6 +177,7 @@ pub fn Show.join(edit self, client: ClientId, role: Role) fails Refusal {
 
 pub fn Show.leave(edit self, client: ClientId) {
   claim not @crew.has(client)
+  claim leaves_others_alone(old self, self, client)
 
   for _, edit standby in @standbys {
     if standby.ready.swap_remove(client) { @events.push(standby.readiness(@crew)) }
