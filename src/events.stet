@@ -18,7 +18,22 @@ pub type Event =
   | jump(scene: Word)
   | settings(department: Word, settings: Frozen<Settings>)  // What should be in place now.
 
+// An operator hears every jump, and their own department's cues and settings. A manager hears
+// everything but settings.
+pub spec fn should_hear(role: Role, event: Event) -> Bool {
+  :operator(department) = role else return event is not :settings(_, _)
+  match event {
+    :standby(cue, _) | :go(cue) | :cancel(cue) | :follow(cue, _) | :held(cue) =>
+      cue.changes.has(department)
+    :settings(to, _) => to == department
+    :jump(_) => true
+    :readiness(_, _) | :crew(_) => false
+  }
+}
+
 pub fn Event.is_for(self, role: Role) -> Bool {
+  claim result == should_hear(role, self)
+
   match self {
     :standby(cue, _) | :go(cue) | :cancel(cue) | :follow(cue, _) | :held(cue) => role.is_in(cue)
     :readiness(_, _) | :crew(_) => role is :manager

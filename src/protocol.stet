@@ -1,6 +1,6 @@
 // The lines that clients send and receive. README.md describes them.
 import ./commands { Command }
-import ./events { Call, Event, Role }
+import ./events { Call, Event, Role, should_hear }
 import ./sheet { Cue, Word }
 import ./show { Refusal }
 
@@ -46,6 +46,12 @@ pub fn reply_lines(events: [Event], role: Role) -> Text { "{event_lines(events, 
 
 // The lines that tell someone in this role of the events that are for them.
 pub fn event_lines(events: [Event], role: Role) -> Text {
+  claim result.bytes == events.flat_map(event => if should_hear(role, event) {
+    "{event_line(event, role)}\n".bytes
+  } else {
+    []
+  })
+
   var lines = ""
   for event in events {
     if event.is_for(role) { lines.add("{event_line(event, role)}\n") }

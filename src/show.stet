@@ -158,7 +158,11 @@ pub spec fn leaves_others_alone(before: Show, after: Show, client: ClientId) -> 
 
 pub fn Show.new(take sheet: Sheet) -> Show { Show { sheet: Frozen.of(sheet) } }
 
-pub fn Show.take_events(edit self) -> List<Event> { replace(edit @events, []) }
+pub fn Show.take_events(edit self) -> List<Event> {
+  claim identical(result, old @events) and @events.is_empty()
+
+  replace(edit @events, [])
+}
 
 // ## The crew
 
@@ -241,6 +245,13 @@ fn Standby.may_go(self, crew: Map<ClientId, Role>) -> Bool {
 }
 
 pub fn Standby.readiness(self, crew: Map<ClientId, Role>) -> Event {
+  // The board shows a department as ready just when one of its connected operators is.
+  claim result is :readiness(cue, ready)
+    and identical(cue, @cue)
+    and every department, _ in @cue.changes {
+      ready.has(department) == any client in @ready { crew.get(client) == :operator(department) }
+    }
+
   :readiness(@cue, @cue.changes.keys().filter(department => @has_ready(department, crew)))
 }
 
