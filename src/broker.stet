@@ -57,6 +57,8 @@ pub fn Broker.leave(edit self, edit tx: Tx, production: Str, client: ClientId) {
 }
 
 pub fn Broker.run(edit self, edit tx: Tx, production: Str, client: ClientId, command: Command) {
+  claim before commands.run(_, sender, sent, _) { sender == client and sent == command }
+
   if command is :go(_) { @drop_slow_clients(edit tx, production) }
   edit show = @shows.at_to_edit(production)
   role = show.crew.get(client) else return  // It has just been dropped for being slow.

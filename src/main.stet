@@ -9,8 +9,22 @@ import tasks
 import server/config
 import server/listener
 import ./broker { Shared }
+import ./commands
 import ./sheet { Sheet, Word }
+import ./show { Show }
 import ./talk
+
+// Nothing gets around the check of a client's token, or of its role.
+claim never uses broker.Broker.join except [talk.handle_connection]
+claim never uses broker.Broker.run except [talk.handle_connection]
+claim never uses Show.join except [broker.Broker.join]
+claim never uses commands.run except [broker.Broker.run]
+claim never uses Show.stand_by except [commands.run]
+claim never uses Show.go except [commands.run, Show.end_countdown]
+claim never uses Show.cancel except [commands.run]
+claim never uses Show.jump except [commands.run]
+claim never uses Show.mark_ready except [commands.run]
+claim never uses Show.withdraw_ready except [commands.run]
 
 data Options is cli.Cli {
   listen: net.Address,  // where clients connect

@@ -30,6 +30,23 @@ fn leave(production: Str, client: ClientId) {
 }
 
 pub fn handle_connection(edit connection: listener.Connection, tokens: config.Tokens) {
+  // A client only joins with the token for that very production and role.
+  claim before broker.Broker.join(_, _, production, role) {
+    any auth_throttle.verify_token_text(_, _, _) returned :valid(name) {
+      match role {
+        :manager => name == "{production}/manager"
+        :operator(department) => name == "{production}/{department}" and department != "manager"
+      }
+    }
+  }
+
+  // Its commands are only run as the client that it joined as, and in that production.
+  claim before broker.Broker.run(_, _, production, client, _) {
+    any broker.Broker.join(_, _, joined, _) returned member {
+      joined == production and member == client
+    }
+  }
+
   connection.mark_idle()
 
   // The listener's own timeout starts again with each byte.
