@@ -3,7 +3,7 @@
 import shared_state { SharedState, Table, Tx, Visitor }
 import tasks
 import ./commands { Command }
-import ./events { Role }
+import ./events { Event, Role }
 import ./protocol
 import ./sheet { Sheet, Word }
 import ./show { ClientId, Refusal, Show }
@@ -36,10 +36,44 @@ pub fn new(sheets: Map<Word, Sheet>) -> SharedState<Broker> {
   shared_state.new(broker, Broker.visit_tables)
 }
 
+// ## Keeping productions apart
+
+// No other production has changed, and nobody outside this one has been told anything or let in.
+spec fn stays_within(before: Broker, after: Broker, production: Str) -> Bool {
+  stays_within_except(before, after, production, none)
+}
+
+// The same, apart from a client that's joining or leaving.
+spec fn stays_within_except(
+  before: Broker,
+  after: Broker,
+  production: Str,
+  exempt: ClientId?,
+) -> Bool {
+  leaves_other_shows = every other: Text {
+    other == production or identical(after.shows.get(other), before.shows.get(other))
+  }
+
+  leaves_outsiders = every client: ClientId {
+    if role_in(before, production, client) is none and exempt != client {
+      role_in(after, production, client) is none
+        and identical(after.outboxes.get(client), before.outboxes.get(client))
+    }
+  }
+
+  leaves_other_shows and leaves_outsiders
+}
+
+spec fn role_in(broker: Broker, production: Str, client: ClientId) -> Role? {
+  broker.shows.get(production)?.crew.get(client)
+}
+
 // ## Changing a show
 
 // Returns an id that no other connection has had.
 pub fn Broker.join(edit self, edit tx: Tx, production: Str, role: Role) -> ClientId fails Refusal {
+  claim if succeeds { stays_within_except(old self, self, production, result) }
+
   edit show = @shows.get_to_edit(production) else fail Refusal.no_such_production
   @clients_joined += 1
   client = ClientId(@clients_joined)
@@ -51,12 +85,16 @@ pub fn Broker.join(edit self, edit tx: Tx, production: Str, role: Role) -> Clien
 }
 
 pub fn Broker.leave(edit self, edit tx: Tx, production: Str, client: ClientId) {
+  claim role_in(self, production, client) is none
+  claim stays_within_except(old self, self, production, client)
+
   @shows.at_to_edit(production).leave(client)
   @outboxes.remove(client)
   @announce(edit tx, production)
 }
 
 pub fn Broker.run(edit self, edit tx: Tx, production: Str, client: ClientId, command: Command) {
+  claim stays_within(old self, self, production)
   claim before commands.run(_, sender, sent, _) { sender == client and sent == command }
 
   if command is :go(_) { @drop_slow_clients(edit tx, production) }
@@ -72,29 +110,71 @@ pub fn Broker.run(edit self, edit tx: Tx, production: Str, client: ClientId, com
 
 // Tells a production's crew what has happened since the last call.
 fn Broker.announce(edit self, edit tx: Tx, production: Str) {
+  claim stays_within(old self, self, production)
+
   tx.wake_all(show_changed.derive_from_text(production))
 
   // Dropping a client makes events of its own, hence the loop.
   loop {
+    invariant stays_within(old self, self, production)
+
     events = @shows.at_to_edit(production).take_events()
     if events.is_empty() { return }
-    for client, role in copy @shows.at(production).crew {
-      if @is_slow(client) {
-        @drop_slow_client(edit tx, production, client)
-      } else {
-        @tell(edit tx, client, protocol.event_lines(events, role))
-      }
+    @deliver(edit tx, production, events)
+  }
+}
+
+fn Broker.deliver(edit self, edit tx: Tx, production: Str, events: [Event]) {
+  claim stays_within(old self, self, production)
+
+  // Each member gets exactly the lines for their role, unless they're too far behind.
+  claim every client: ClientId {
+    if role_in(old self, production, client) is some(role)
+        and protocol.event_lines(events, role) returns lines {
+      has_been_told(old self, self, client, lines)
     }
   }
+
+  crew = copy @shows.at(production).crew
+  for client, role in crew {
+    invariant stays_within(old self, self, production)
+    invariant every other: ClientId {
+      if _rest.has(other) {
+        identical(@outboxes.get(other), (old @outboxes).get(other))
+      } else if role_in(old self, production, other) is some(its_role)
+          and protocol.event_lines(events, its_role) returns lines {
+        has_been_told(old self, self, other, lines)
+      }
+    }
+
+    if @is_slow(client) {
+      @drop_slow_client(edit tx, production, client)
+    } else {
+      @tell(edit tx, client, protocol.event_lines(events, role))
+    }
+  }
+}
+
+spec fn has_been_told(before: Broker, after: Broker, client: ClientId, lines: Str) -> Bool {
+  was = before.outboxes.get(client) else return true
+  was.is_last
+    or was.text.size > max_backlog
+    or (after.outboxes.get(client) is some(now) and now.text.bytes == was.text.bytes + lines.bytes)
 }
 
 fn Broker.is_slow(self, client: ClientId) -> Bool { @outboxes.at(client).text.size > max_backlog }
 
 // This comes before a go, which mustn't count the ready of an operator who won't be sent it.
 fn Broker.drop_slow_clients(edit self, edit tx: Tx, production: Str) {
+  claim stays_within(old self, self, production)
+
   slow_clients = @shows.at(production).crew.keys().filter(client => @is_slow(client))
   if slow_clients.is_empty() { return }
-  for client in slow_clients { @drop_slow_client(edit tx, production, client) }
+  for client in slow_clients {
+    invariant stays_within(old self, self, production)
+
+    @drop_slow_client(edit tx, production, client)
+  }
 
   @announce(edit tx, production)
 }
@@ -102,6 +182,14 @@ fn Broker.drop_slow_clients(edit self, edit tx: Tx, production: Str) {
 // The client leaves the show now, and not when its task next runs, since that task may be stuck in
 // a write. Its backlog is discarded, because a late go is worse than none.
 fn Broker.drop_slow_client(edit self, edit tx: Tx, production: Str, client: ClientId) {
+  claim if role_in(old self, production, client) is not none {
+    stays_within(old self, self, production)
+  }
+
+  claim every other: ClientId {
+    other == client or identical(@outboxes.get(other), (old @outboxes).get(other))
+  }
+
   @shows.at_to_edit(production).leave(client)
   @outboxes.put(client, Outbox { text: "BYE too_slow\n", is_last: true })
   tx.wake_all(outbox_notify(client))
@@ -123,6 +211,8 @@ pub fn run_timer(production: Str) {
 }
 
 pub fn Broker.end_countdown(edit self, edit tx: Tx, production: Str) {
+  claim stays_within(old self, self, production)
+
   @drop_slow_clients(edit tx, production)
   @shows.at_to_edit(production).end_countdown(Clock.monotonic())
   @announce(edit tx, production)
@@ -135,6 +225,16 @@ fn next_due(production: Str) -> MonotonicTime? {
 // ## Outboxes
 
 pub fn Broker.tell(edit self, edit tx: Tx, client: ClientId, lines: Str) {
+  claim every other: ClientId {
+    other == client or identical(@outboxes.get(other), (old @outboxes).get(other))
+  }
+
+  claim if (old @outboxes).get(client) is some(before) and not before.is_last {
+    @outboxes.get(client) is some(after)
+      and after.text.bytes == before.text.bytes + lines.bytes
+      and not after.is_last
+  }
+
   if lines.is_empty() or @outboxes.at(client).is_last { return }
   @outboxes.at_to_edit(client).text.add(lines)
   tx.wake_all(outbox_notify(client))
