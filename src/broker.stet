@@ -72,15 +72,19 @@ spec fn role_in(broker: Broker, production: Str, client: ClientId) -> Role? {
 
 // Returns an id that no other connection has had.
 pub fn Broker.join(edit self, edit tx: Tx, production: Str, role: Role) -> ClientId fails Refusal {
+  claim before Show.join(_, _, given) { given == role }
   claim if succeeds { stays_within_except(old self, self, production, result) }
 
   edit show = @shows.get_to_edit(production) else fail Refusal.no_such_production
   @clients_joined += 1
   client = ClientId(@clients_joined)
   show.join(client, role)
-  text = protocol.reply_lines(status.of(show, Clock.monotonic()), role)
-  @outboxes.put(client, Outbox { text })
+  @outboxes.put(client, Outbox {})
   @announce(edit tx, production)
+
+  // This comes last, or a long report would get the client dropped before it could read any.
+  report = status.of(@shows.at(production), Clock.monotonic())
+  @tell(edit tx, client, protocol.reply_lines(report, role))
   client
 }
 

@@ -1,6 +1,7 @@
-// A cue whose standby and go are each about 20 KB to the scenery department.
-fn wide_sheet() -> Sheet {
-  settings = Map.of(List.filled_by(100, i => i), i => (Word("line-{i}"), Word("x".repeat(200))))
+// Each standby and go is about 200 bytes a setting to the scenery department.
+fn wide_sheet(setting_count: Size = 100) -> Sheet {
+  settings =
+    Map.of(List.filled_by(setting_count, i => i), i => (Word("line-{i}"), Word("x".repeat(200))))
   changes = Map.of_pairs([(Word("scenery"), settings)])
   cues: List<sheet.Cue> = [
     sheet.Cue { name: "wide", changes },
@@ -64,4 +65,15 @@ test "a ready doesn't clear a go that its operator is too far behind to be sent"
     broker.end_countdown(edit tx, "p")
     expect broker.take_outbox(manager).text == "{withdrawal}HELD trap\n"
   }
+}
+
+test "a long report doesn't get a client dropped as it joins" {
+  var broker = Broker {}, tx = Tx.for_test()
+  broker.shows.put("p", Show(wide_sheet(setting_count: 6000)))
+  manager = broker.join(edit tx, "p", :manager)
+  broker.run(edit tx, "p", manager, :jump("a"))
+  latecomer = broker.join(edit tx, "p", :operator("scenery"))
+  outbox = broker.take_outbox(latecomer)
+  expect not outbox.is_last
+  expect outbox.text.size > 1 << 20 and outbox.text.ends_with("\nOK\n")
 }
