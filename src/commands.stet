@@ -47,6 +47,11 @@ pub fn run(edit show: Show, client: ClientId, command: Command, now: MonotonicTi
     }
   }
 
+  // No command makes a cue go, except a go that names it.
+  claim every at in (old show).events.size..show.events.size {
+    if show.events[at] is :go(cue) { command == :go(cue.name) }
+  }
+
   // A manager's go for a cleared cue is accepted, and so is the ready of an operator who's in it.
   claim if role == :manager
       and command is :go(name)

@@ -49,6 +49,13 @@ pub type Show {
     standby.cue.name == name and @sheet.cues.get(name) is some(cue) and identical(cue, standby.cue)
   }
 
+  // So is the cue in a signal, whose departments decide who hears it.
+  claim every event in @events {
+    if event is :standby(cue, _) | :go(cue) | :cancel(cue) | :follow(cue, _) | :held(cue) {
+      identical(@sheet.cues.get(cue.name), some(cue))
+    }
+  }
+
   // The sheet never changes, and an event is never lost or altered while it waits to be sent.
   claim every method { identical(@sheet, old @sheet) }
   claim every method except [take_events] {
@@ -84,6 +91,15 @@ pub type Show {
     every name, standby in @standbys {
       has_call(old self, name, standby.call) or any at in (old @events).size..@events.size {
         @events[at] is :standby(cue, call) and cue.name == name and call == standby.call
+      }
+    }
+  }
+
+  // And a standby only ends with a go or a cancel, so nobody is left waiting for a forgotten cue.
+  claim every method {
+    every name, _ in old @standbys {
+      @standbys.has(name) or any at in (old @events).size..@events.size {
+        @events[at] is :go(cue) | :cancel(cue) and cue.name == name
       }
     }
   }
@@ -156,7 +172,12 @@ pub spec fn leaves_others_alone(before: Show, after: Show, client: ClientId) -> 
   }
 }
 
-pub fn Show.new(take sheet: Sheet) -> Show { Show { sheet: Frozen.of(sheet) } }
+pub fn Show.new(take sheet: Sheet) -> Show {
+  claim identical(result.sheet, Frozen.of(sheet))
+  claim result.standbys.is_empty() and result.settings.is_empty() and result.events.is_empty()
+
+  Show { sheet: Frozen.of(sheet) }
+}
 
 pub fn Show.take_events(edit self) -> List<Event> {
   claim identical(result, old @events) and @events.is_empty()
@@ -258,6 +279,9 @@ pub fn Standby.readiness(self, crew: Map<ClientId, Role>) -> Event {
 // ## Calling cues
 
 pub fn Show.stand_by(edit self, name: Word) fails Refusal {
+  claim succeeds == (@sheet.cues.has(name) and not (old @standbys).has(name))
+  claim if succeeds { @standbys.has(name) }
+
   if not @sheet.cues.has(name) { fail Refusal.no_such_cue }
   if @standbys.has(name) { fail Refusal.already_on_standby }
   @warn(name)
@@ -376,7 +400,7 @@ pub fn Show.jump(edit self, scene: Word) fails Refusal {
   // **Pending cues.** Only a cue on standby can go, and none is left there.
   claim if succeeds { @standbys.is_empty() }
 
-  // Nobody is left standing by for a cue that will never go.
+  // Each one gets a cancel.
   claim if succeeds {
     every name, _ in old @standbys {
       any at in (old @events).size..@events.size {
