@@ -202,6 +202,18 @@ test "a line that's too long ends the connection" {
   })
 }
 
+test "a client that falls far behind is told so, and disconnected" {
+  channels = List.filled_by(200, i => "\"channel-{i}\": \"{"x".repeat(200)}\", ").join("")
+  with_sheet(tempest.utf8_lossy().replace(`"house": "full"`, channels + `"house": "full"`), () => {
+    _ = join("lights", "lights")
+    _ = join("manager", "manager")
+    expect exchange("manager", "jump storm\n".repeat(60)).has("CREW lights=0 sound=0 scenery=0")
+
+    reply = write_bytes("lights", "", 1s)
+    expect reply.bytes().ends_with("\nBYE too_slow\n") and reply.is_closed()
+  })
+}
+
 test "a shutdown tells the crew, and doesn't wait for them" {
   with_broker(() => {
     _ = join("lights", "lights")
