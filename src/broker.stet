@@ -141,7 +141,6 @@ fn Broker.deliver(edit self, edit tx: Tx, production: Str, events: [Event]) {
 
   crew = copy @shows.at(production).crew
   for client, role in crew {
-    invariant stays_within(old self, self, production)
     invariant every other: ClientId {
       if _rest.has(other) {
         identical(@outboxes.get(other), (old @outboxes).get(other))

@@ -154,6 +154,7 @@ pub fn Sheet.new(take departments: Map<Word, Settings>, take scenes: List<Scene>
 
   var scene_names = Set<Word>(), cues = Map<Word, Frozen<Cue>>()
   for done, scene in scenes {
+    // `cues` has those of the scenes that have been read so far.
     invariant holds_exactly(cues, cues_of(scenes[..done]))
 
     if not scene_names.add(scene.name) {

@@ -70,6 +70,11 @@ pub type Show {
     }
   }
 
+  // Only the manager or a countdown makes a cue go, so a late ready or a jump never does.
+  claim every method except [go, end_countdown] {
+    every at in (old @events).size..@events.size { @events[at] is not :go(_) }
+  }
+
   // **Once for each standby.** A go or a cancel uses the standby up, and one change has one go at
   // most.
   claim every method {
