@@ -44,3 +44,44 @@ test "follow-ons whose delays add up to the same go in the sheet's order" {
   show.jump("second")
   expect show.settings == performed
 }
+
+const cue_count = 6
+
+// A cue is started by an earlier one, which `lead` picks. The first cue's plan isn't used.
+data Plan { lead: u8, delay_ms: Int where 0 <= it <= 2, lateness_us: u16 }
+
+fn lead_of(plans: [Plan], cue: Int) -> Int { Int(plans[cue].lead) % cue }
+
+// How long after the first cue the sheet puts this one.
+fn planned_ms(plans: [Plan], cue: Int) -> Int {
+  if cue == 0 { 0 } else { planned_ms(plans, lead_of(plans, cue)) + plans[cue].delay_ms }
+}
+
+test "however late the timer is, follow-ons keep their order and their full delays" (
+  plans: [Plan; cue_count],
+) {
+  numbers = List.filled_by(cue_count, cue => cue)
+  var show = show_with(
+    numbers.map(
+      lead => numbers
+        .filter(cue => cue > 0 and lead_of(plans, cue) == lead)
+        .map(cue => (cue, plans[cue].delay_ms))
+    )
+  )
+
+  var now = Clock.monotonic(), went_at = Map<Text, MonotonicTime>()
+  show.call("0", now)
+  for plan in plans {
+    for cue in show.take_goes() { went_at[cue] = now }
+
+    next = show.next_countdown() else break
+    now = max(now, next.due) + Int(plan.lateness_us) * 1us
+    show.end_countdown(now)
+  }
+
+  expect went_at.keys() == numbers.sorted_by(cue => planned_ms(plans, cue)).map(cue => "{cue}")
+  for cue in 1..cue_count {
+    gap = went_at["{cue}"] - went_at["{lead_of(plans, cue)}"]
+    expect gap >= Duration.from_ms(plans[cue].delay_ms)
+  }
+}
