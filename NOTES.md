@@ -19,7 +19,8 @@
 - The manager may put any cue on standby, in any scene and even if it has gone before. Only `jump` makes up for skipped cues.
 - A production may have several managers, and a department several operators. Each operator gets all of the department's signals, and can take back only their own ready.
 - A cue that needs no confirmation goes even if a department is absent or isn't ready.
-- A follow-on's delay counts from when its lead really went. Countdowns that end together go in the sheet's order, and they carry on with no manager connected.
+- A follow-on's delay counts from when its lead really went. Countdowns carry on with no manager connected.
+- The follow-ons that one `go` leads to keep the order that the sheet's delays add up to, so one may wait for another that's running late. Those that are due together go in the sheet's order.
 - A follow-on can be put on standby before its lead goes, and keeps the readiness that it gathers. `go` starts it early. Canceling it doesn't stop a later go of its lead from starting it, and a lead that goes again restarts its countdown.
 - A jump counts every cue of the earlier scenes as played, including those that need confirmation, and starts none of their follow-ons. Its settings aren't a go, and wait for no ready.
 - Until the first jump, `status` reports only the settings that cues have changed, so a restarted broker doesn't send the stage back to its opening state.

@@ -16,9 +16,14 @@ pub type Refusal =
   | stale_call
   | not_ready
 
+// A sequence is all that one go of the manager's leads to, and is known by that cue's call number.
+// `offset` adds up the sheet's delays since that go. Real times can't put a sequence in order,
+// because each of its cues goes a little late, and that adds up along a chain.
+pub data Turn { sequence: Call, offset: Duration }
+
 pub type Timing =
   | on_call  // It waits for the manager.
-  | due(MonotonicTime)  // Another cue has started it, and it goes by itself then.
+  | due(MonotonicTime, Turn)  // Another cue has started it, and it goes by itself then.
   | held  // It lacked its confirmation when it was due, and now waits for the manager.
 
 // A cue that's pending: its departments have been warned, and it has yet to go.
@@ -324,10 +329,11 @@ pub fn Show.go(edit self, name: Word, now: MonotonicTime) fails Refusal {
   standby = @pending(name)
   if not standby.may_go(@crew) { fail Refusal.not_ready }
   cue = standby.cue
+  turn = standby.turn_at(now)
   @standbys.retain((other, _) => other != name)
   @events.push(:go(cue))
   put_in_place(edit @settings, cue)
-  @start_follow_ons(cue, now)
+  @start_follow_ons(cue, turn, now)
 }
 
 spec fn value_in(in_place: InPlace, department: Word, setting: Word) -> Word? {
@@ -451,7 +457,11 @@ pub fn Show.jump(edit self, scene: Word) fails Refusal {
 // ## Cues that follow others
 
 spec fn due_time(show: Show, name: Word) -> MonotonicTime? {
-  if show.standbys.get(name) is some(standby) and standby.timing is :due(due) { due } else { none }
+  if show.standbys.get(name) is some(standby) and standby.timing is :due(due, _) {
+    due
+  } else {
+    none
+  }
 }
 
 // Each of the lead's followers is due after its delay, and no other countdown has started or moved.
@@ -462,7 +472,15 @@ spec fn has_started_countdowns(before: Show, after: Show, lead: Cue, now: Monoto
     }
 }
 
-fn Show.start_follow_ons(edit self, lead: Cue, now: MonotonicTime) {
+// A cue that goes when it's due carries on its sequence, and any other begins one.
+fn Standby.turn_at(self, now: MonotonicTime) -> Turn {
+  match @timing {
+    :due(due, turn) if due <= now => turn
+    else => Turn { sequence: @call, offset: 0ms }
+  }
+}
+
+fn Show.start_follow_ons(edit self, lead: Cue, lead_turn: Turn, now: MonotonicTime) {
   claim has_started_countdowns(old self, self, lead, now)
   claim every at in (old @events).size..@events.size {
     @events[at] is :standby(_, _) | :follow(_, _)
@@ -481,12 +499,18 @@ fn Show.start_follow_ons(edit self, lead: Cue, now: MonotonicTime) {
       }
     }
 
-    @start_countdown(follower, delay, now)
+    @start_countdown(follower, delay, lead_turn, now)
   }
 }
 
 // A follower that's already on standby keeps its readiness, so the manager can gather that first.
-fn Show.start_countdown(edit self, name: Word, delay: Duration, now: MonotonicTime) {
+fn Show.start_countdown(
+  edit self,
+  name: Word,
+  delay: Duration,
+  lead_turn: Turn,
+  now: MonotonicTime,
+) {
   claim due_time(self, name) == now + delay
   claim every other: Word {
     other == name or identical(@standbys.get(other), (old @standbys).get(other))
@@ -494,27 +518,67 @@ fn Show.start_countdown(edit self, name: Word, delay: Duration, now: MonotonicTi
 
   if not @standbys.has(name) { @warn(name) }
   edit standby = @standbys[name]
-  standby.timing = :due(now + delay)
+  standby.timing = :due(now + delay, Turn { ..lead_turn, offset: lead_turn.offset + delay })
   @events.push(:follow(standby.cue, delay))
 }
 
-pub data Countdown { cue: Word, due: MonotonicTime }
+// The cue is counting down, and the sheet puts it ahead of the rest of its sequence's countdowns.
+spec fn has_its_turn(show: Show, name: Word) -> Bool {
+  some(:due(_, turn)) = show.standbys.get(name)?.timing else return false
+  every other, standby in show.standbys {
+    if standby.timing is :due(_, its) and its.sequence == turn.sequence {
+      turn.offset < its.offset
+        or (turn.offset == its.offset
+          and show.sheet.cues.position(name) is some(at)
+          and show.sheet.cues.position(other) is some(other_at)
+          and at <= other_at)
+    }
+  }
+}
 
-// The countdown that ends first. Of two that end together, it's the one that's higher on the sheet.
+// `offset` is that of its turn, and `position` is the cue's place on the sheet.
+pub data Countdown { cue: Word, due: MonotonicTime, offset: Duration, position: Int }
+
+fn Countdown.is_ahead_of(self, other: Countdown) -> Bool {
+  (@offset, @position) < (other.offset, other.position)
+}
+
+// Of the countdowns whose turn it is, the one that ends first. Of two that end together, it's the
+// one that's higher on the sheet.
 pub fn Show.next_countdown(self) -> Countdown? {
   claim if result is some(next) {
-    @standbys.get(next.cue) is some(standby) and standby.timing == :due(next.due)
+    due_time(self, next.cue) == next.due and has_its_turn(self, next.cue)
   }
 
-  claim every _, standby in @standbys {
-    if standby.timing is :due(due) { result is some(next) and next.due <= due }
+  claim every name, standby in @standbys {
+    if standby.timing is :due(due, _) {
+      result is some(next) and (next.due <= due or not has_its_turn(self, name))
+    }
   }
 
-  countdowns = @standbys.filter_map((cue, standby) => {
-    if standby.timing is :due(due) { Countdown { cue, due } } else { none }
-  })
+  var firsts = Map<Call, Countdown>()  // by sequence
+  for cue, standby in @standbys {
+    // Each is one of its sequence's countdowns, and none that has been seen is ahead of it.
+    invariant every sequence, first in firsts {
+      @standbys.get(first.cue)?.timing == :due(first.due, Turn { sequence, offset: first.offset })
+        and @sheet.cues.position(first.cue) == first.position
+    }
 
-  try countdowns.min_by(countdown => (countdown.due, @sheet.position_of(countdown.cue)))
+    invariant every name, seen in @standbys {
+      if not _rest.has(name) and seen.timing is :due(_, turn) {
+        firsts.get(turn.sequence) is some(first)
+          and @sheet.cues.position(name) is some(at)
+          and (first.offset, first.position) <= (turn.offset, at)
+      }
+    }
+
+    :due(due, turn) = standby.timing else continue
+    countdown = Countdown { cue, due, offset: turn.offset, position: @sheet.position_of(cue) }
+    if firsts.get(turn.sequence) is some(first) and first.is_ahead_of(countdown) { continue }
+    firsts[turn.sequence] = countdown
+  }
+
+  try firsts.values().min_by(countdown => (countdown.due, countdown.position))
 }
 
 // Ends the next countdown, if it's due. A cue that can't go stays on standby for the manager.
@@ -522,13 +586,21 @@ pub fn Show.end_countdown(edit self, now: MonotonicTime) {
   // A cue goes by itself only if it was counting down, and never early. So a held one never does.
   claim every at in (old @events).size..@events.size {
     if @events[at] is :go(cue) {
-      (old @standbys).get(cue.name) is some(standby) and standby.timing is :due(due) and due <= now
+      (old @standbys).get(cue.name) is some(standby)
+        and standby.timing is :due(due, _)
+        and due <= now
     }
   }
 
-  // It's never left waiting either. If any countdown has ended, a cue goes or is held.
-  claim every _, standby in old @standbys {
-    if standby.timing is :due(due) and due <= now {
+  // It doesn't overtake a cue that the sheet puts before it.
+  claim every at in (old @events).size..@events.size {
+    if @events[at] is :go(cue) | :held(cue) { has_its_turn(old self, cue.name) }
+  }
+
+  // It's never left waiting either. If a countdown whose turn it is has ended, a cue goes or is
+  // held.
+  claim every name, standby in old @standbys {
+    if standby.timing is :due(due, _) and due <= now and has_its_turn(old self, name) {
       @events.get((old @events).size) is some(:go(_) | :held(_))
     }
   }
@@ -544,7 +616,7 @@ pub fn Show.end_countdown(edit self, now: MonotonicTime) {
     else => identical(self, old self)
   }
 
-  Countdown { cue: name, due } = @next_countdown() else return
+  Countdown { cue: name, due, .. } = @next_countdown() else return
   if now < due { return }
   @go(name, now) catch _ {
     edit standby = @standbys[name]

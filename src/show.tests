@@ -2,11 +2,12 @@
 // late it is.
 
 // Cue N sets the wash to N, and starts the cues that are listed for it, after that many ms.
-fn show_with(follow_ons: [List<(Int, Int)>]) -> Show {
+fn show_with(follow_ons: [List<(Int, Int)>], confirmed: Int? = none) -> Show {
   wash = Word("wash")
   cues = List.filled_by(follow_ons.size, number => Cue {
     name: Word("{number}"),
     changes: Map.of_pairs([(Word("lights"), Map.of_pairs([(wash, Word("{number}"))]))]),
+    needs_confirmation: confirmed == number,
     follow_ons: Map.of(follow_ons[number], ((cue, ms)) => (Word("{cue}"), Duration.from_ms(ms))),
   })
 
@@ -84,4 +85,36 @@ test "however late the timer is, follow-ons keep their order and their full dela
     gap = went_at["{cue}"] - went_at["{lead_of(plans, cue)}"]
     expect gap >= Duration.from_ms(plans[cue].delay_ms)
   }
+}
+
+test "a late sequence doesn't hold up the follow-on of another go" {
+  var show = show_with([[(1, 100)], [(2, 5000)], [], [(4, 100)], []])
+  start = Clock.monotonic()
+  show.call("0", start)
+  show.end_countdown(start + 10s)
+  show.call("3", start + 10s)
+  show.end_countdown(start + 10.1s)
+  expect show.take_goes() == ["0", "1", "3", "4"]
+}
+
+test "a follow-on that was held begins a sequence of its own" {
+  var show = show_with([[(1, 100), (3, 5000)], [(2, 2000)], [], []], confirmed: 1)
+  start = Clock.monotonic()
+  operator = ClientId(1)
+  show.join(operator, :operator("lights"))
+  show.call("0", start)
+  show.end_countdown(start + 100ms)
+  show.mark_ready(operator, "1", show.standbys["1"].call)
+  show.go("1", start + 4s)
+  show.end_countdown(start + 5s)
+  expect show.take_goes() == ["0", "1", "3"]
+}
+
+test "a follow-on that the manager calls early begins a sequence of its own" {
+  var show = show_with([[(1, 4000), (3, 3000)], [(2, 100)], [], []])
+  start = Clock.monotonic()
+  show.call("0", start)
+  show.go("1", start + 1s)
+  show.end_countdown(start + 1.1s)
+  expect show.take_goes() == ["0", "1", "2"]
 }

@@ -23,7 +23,7 @@ pub fn of(show: Show, now: MonotonicTime) -> List<Event> {
     events.push(:standby(standby.cue, standby.call))
     match standby.timing {
       :on_call => {}
-      :due(time) => events.push(:follow(standby.cue, max(time - now, 0ms)))
+      :due(time, _) => events.push(:follow(standby.cue, max(time - now, 0ms)))
       :held => events.push(:held(standby.cue))
     }
 
