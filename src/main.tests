@@ -1,5 +1,7 @@
 // These tests run the real main on a simulated network and clock.
 import fake_net
+import json
+import shlex
 import tasks
 import server/scenarios {
   checkpoint, close, run_command, send_sigterm, wait, write_bytes, write_bytes_until,
@@ -95,6 +97,33 @@ test "a connection is closed unless its first line joins a production" {
     reply = write_bytes("stranger", "{line}\n", 1s)
     expect reply.bytes() == "{answer}\n" and reply.is_closed()
   })
+}
+
+// Lists a token as README.md says to. The broker has to refuse to start, or else admit the token to
+// its own role, and not as the manager. Returns whether it started.
+fn starts_with_role(production: Str, department: Text) -> Bool {
+  source = `{"scenes": [], "departments": {` + json.encode(department) + `: {}}}`
+  token = token_for("the-deputy")
+  tokens = shlex.join(["{production}/{department}:{token}"])
+  var has_started = false
+  scenarios.run(main, autostart: false, files: [("sheets/{production}.json", source)], () => {
+    broker = scenarios.start_command("CUE_TOKENS={tokens} --listen 127.0.0.1:8090 --sheets sheets")
+    if broker.wait_for_exit(1s) is some(code) {
+      expect code == 2
+      return
+    }
+
+    has_started = true
+    expect send("intruder", "join {production} manager deputy:{token}") == ["ERR bad_token"]
+    expect send("deputy", "join {production} {department} {token}") == ["OK"]
+  })
+
+  has_started
+}
+
+test "a colon in a department's name doesn't make its token the manager's" {
+  expect starts_with_role("tempest", "deputy")
+  expect not starts_with_role("tempest", "manager:deputy")
 }
 
 test "a token is never repeated or logged, wherever it's typed" {
