@@ -126,6 +126,18 @@ test "a colon in a department's name doesn't make its token the manager's" {
   expect not starts_with_role("tempest", "manager:deputy")
 }
 
+test "whatever names the broker starts with, their tokens work" {
+  mark = each("!\"#$%&'()*+,-./:;<=>?@[\\]^_`\{|}~é".char_list())
+  name = each("{mark}a", "a{mark}b", "a{mark}")
+  (production, department) = each((name, Text("lights")), (Text("tempest"), name))
+  if production.has('/') { return }  // It's the name of a file.
+
+  has_started = starts_with_role(production, department)
+
+  // These are too common in names to be refused.
+  if name is "a-b" | "a_b" | "a.b" | "a'b" | "a&b" | "aéb" { expect has_started }
+}
+
 test "a token is never repeated or logged, wherever it's typed" {
   with_crew(() => {
     since = checkpoint()
