@@ -44,6 +44,11 @@ fn load_sheets(folder: Path) -> Map<Word, Sheet> {
     sheets[production] = sheet.parse(source) catch e {
       fail config.exit_error(2, "{file}: {e.problem}")
     }
+
+    // CUE_TOKENS ends a name at its first colon, so a token for "fly:left" would be one for "fly".
+    if production.has(':') or sheets[production].departments.any((role, _) => role.has(':')) {
+      fail config.exit_error(2, "{file}: a production's or a department's name can't have a colon")
+    }
   }
 
   if sheets.is_empty() { fail config.exit_error(2, "{folder} has no cue sheets") }
