@@ -77,3 +77,15 @@ test "a long report doesn't get a client dropped as it joins" {
   expect not outbox.is_last
   expect outbox.text.size > 1 << 20 and outbox.text.ends_with("\nOK\n")
 }
+
+test "a jump's long settings don't get an operator dropped by the next signal" {
+  var broker = Broker {}, tx = Tx.for_test()
+  broker.shows.put("p", Show(wide_sheet(setting_count: 6000)))
+  manager = broker.join(edit tx, "p", :manager)
+  operator = broker.join(edit tx, "p", :operator("scenery"))
+  broker.run(edit tx, "p", manager, :jump("a"))
+  _ = broker.join(edit tx, "p", :operator("scenery"))
+  outbox = broker.take_outbox(operator)
+  expect not outbox.is_last
+  expect outbox.text.size > 1 << 20 and outbox.text.starts_with("OK\nJUMP a\nSETTINGS ")
+}
