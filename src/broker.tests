@@ -89,3 +89,27 @@ test "a jump's long settings don't get an operator dropped by the next signal" {
   expect not outbox.is_last
   expect outbox.text.size > 1 << 20 and outbox.text.starts_with("OK\nJUMP a\nSETTINGS ")
 }
+
+test "no one message, however long, gets an operator dropped" {
+  setting_count = each(4000, 4900, 5100, 12_000)  // from under 1 MB to over 2 MB
+  long = each(Command.jump("a"), :standby("wide"), :go("trap"), :status)
+  var broker = Broker {}, tx = Tx.for_test()
+  broker.shows.put("p", Show(wide_sheet(setting_count)))
+  manager = broker.join(edit tx, "p", :manager)
+  operator = broker.join(edit tx, "p", :operator("scenery"))
+  broker.run(edit tx, "p", manager, :standby("trap"))
+  broker.run(edit tx, "p", operator, :ready("trap", events.Call(1)))
+  _ = broker.take_outbox(operator)
+
+  // It comes between short ones, and then everything looks for slow clients.
+  broker.tell(edit tx, operator, "ERR bad_command\n")
+  broker.run(edit tx, "p", if long is :status { operator } else { manager }, long)
+  broker.tell(edit tx, operator, "ERR bad_command\n".repeat(2000))
+  broker.run(edit tx, "p", manager, :go("lead"))
+  broker.end_countdown(edit tx, "p")
+  _ = broker.join(edit tx, "p", :operator("scenery"))
+
+  outbox = broker.take_outbox(operator)
+  expect not outbox.is_last
+  expect outbox.text.size > 200 * setting_count
+}
