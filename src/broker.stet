@@ -15,8 +15,15 @@ const show_changed = tasks.Notify.new()
 
 pub shared port Shared = SharedState<Broker>
 
-// What a client has yet to be sent. If `is_last` is set, its connection ends after that.
-pub data Outbox { text: Text = "", is_last: Bool = false }
+// What a client has yet to be sent.
+pub data Outbox {
+  text: Text = "",
+  longest_message: Size = 0,  // The most bytes of `text` that were added at once.
+  is_last: Bool = false,      // The connection ends after this.
+}
+
+// One message doesn't make a client slow, however long it is.
+fn Outbox.backlog(self) -> Int { @text.size - @longest_message }
 
 pub type Broker {
   shows: Table<Text, Show> = Table(),  // by production
@@ -81,8 +88,6 @@ pub fn Broker.join(edit self, edit tx: Tx, production: Str, role: Role) -> Clien
   show.join(client, role)
   @outboxes.put(client, Outbox {})
   @announce(edit tx, production)
-
-  // This comes last, or a long report would get the client dropped before it could read any.
   report = status.of(@shows.at(production), Clock.monotonic())
   @tell(edit tx, client, protocol.reply_lines(report, role))
   client
@@ -161,11 +166,11 @@ fn Broker.deliver(edit self, edit tx: Tx, production: Str, events: [Event]) {
 spec fn has_been_told(before: Broker, after: Broker, client: ClientId, lines: Str) -> Bool {
   was = before.outboxes.get(client) else return true
   was.is_last
-    or was.text.size > max_backlog
+    or was.text.size - was.longest_message > max_backlog
     or (after.outboxes.get(client) is some(now) and now.text.bytes == was.text.bytes + lines.bytes)
 }
 
-fn Broker.is_slow(self, client: ClientId) -> Bool { @outboxes.at(client).text.size > max_backlog }
+fn Broker.is_slow(self, client: ClientId) -> Bool { @outboxes.at(client).backlog() > max_backlog }
 
 // This comes before a go, which mustn't count the ready of an operator who won't be sent it.
 fn Broker.drop_slow_clients(edit self, edit tx: Tx, production: Str) {
@@ -239,7 +244,9 @@ pub fn Broker.tell(edit self, edit tx: Tx, client: ClientId, lines: Str) {
   }
 
   if lines.is_empty() or @outboxes.at(client).is_last { return }
-  @outboxes.at_to_edit(client).text.add(lines)
+  edit outbox = @outboxes.at_to_edit(client)
+  outbox.text.add(lines)
+  outbox.longest_message = max(outbox.longest_message, lines.size)
   tx.wake_all(outbox_notify(client))
 }
 

@@ -49,7 +49,7 @@ test "a ready doesn't clear a go that its operator is too far behind to be sent"
 
   // The go is the very next event after the one that takes the backlog past 1 MB.
   var is_on_standby = false
-  while broker.outboxes.at(slow).text.size <= 1 << 20 {
+  while broker.outboxes.at(slow).backlog() <= 1 << 20 {
     broker.run(edit tx, "p", manager, if is_on_standby { :go("wide") } else { :standby("wide") })
     is_on_standby = not is_on_standby
     expect broker.shows.at("p").standbys["trap"].ready.has(slow)
