@@ -1,6 +1,7 @@
 // These tests run the real main on a simulated network and clock.
 import fake_net
 import json
+import net
 import shlex
 import tasks
 import server/scenarios {
@@ -188,10 +189,16 @@ test "once a client has joined, it may pause in the middle of a line" {
   })
 }
 
+// Unlike a named connection, this one can write without reading.
+fn connect() -> net.Conn {
+  :ok(socket) = Net.connect("127.0.0.1", scenarios.port) else panic("the broker is listening")
+  socket
+}
+
 // Sends one line from this address, on a connection of its own, and returns the first reply.
 fn send_from(address: Str, line: Str) -> Text {
   fake_net.at(address)
-  :ok(socket) = Net.connect("127.0.0.1", scenarios.port) else panic("the broker is listening")
+  socket = connect()
   _ = Net.write(socket, "{line}\n")
   var reply = List<u8>()
   _ = Net.read(socket, edit reply, 1024)
@@ -362,6 +369,36 @@ test "disconnecting withdraws a ready, and coming back doesn't restore it" {
       == ["BOARD 2 ready=sound waiting=scenery", "CREW lights=1 sound=1 scenery=0"]
     _ = join("scenery", "scenery")
     expect send("manager", "go 2") == ["CREW lights=1 sound=1 scenery=1", "ERR not_ready"]
+  })
+}
+
+// Scenery is ready for cue 2, and its console has stopped reading. Each `status` that it sends
+// is answered with about 210 bytes for each of its `line_count` fly lines.
+fn with_deaf_console(line_count: Size, scenario: fn(net.Conn)) {
+  lines = List.filled_by(line_count, i => "\"line-{i}\": \"{"x".repeat(200)}\", ").join("")
+  with_sheet(tempest.utf8_lossy().replace(`"trap": "shut"`, lines + `"trap": "shut"`), () => {
+    _ = join("sound", "sound")
+    _ = join("manager", "manager")
+    _ = send("manager", "jump storm\nstandby 2")
+    _ = send("sound", "ready 2 1")
+
+    console = connect()
+    _ = Net.write(console, "join tempest scenery {token_for("tempest/scenery")}\nready 2 1\n")
+    var heard = List<u8>()
+    while not heard.ends_with("OK\nOK\n") { _ = Net.read(console, edit heard, 1 << 20) }
+
+    expect receive("manager").last() == "BOARD 2 ready=sound,scenery waiting="
+    scenario(console)
+  })
+}
+
+test "a ready that's taken back doesn't count, even if a write to its operator is stuck" {
+  with_deaf_console(1000, console => {
+    _ = Net.write(console, "status\n")
+    wait(200ms)
+    _ = Net.write(console, "unready 2\n")
+    wait(2s)
+    expect send("manager", "go 2").last() == "ERR not_ready"
   })
 }
 
