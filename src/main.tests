@@ -402,6 +402,20 @@ test "a ready that's taken back doesn't count, even if a write to its operator i
   })
 }
 
+test "whatever an operator has left unread, their ready ends when they withdraw it or leave" {
+  (line_count, requests) = each((10, 1), (10, 40), (10, 200), (1000, 1), (1000, 3), (6000, 1))
+
+  // The withdrawal may arrive with the requests, after them, or partly with them.
+  (sooner, later) = each(("unready 2\n", ""), ("", "unready 2\n"), ("unre", "ady 2\n"), ("", ""))
+  with_deaf_console(line_count, console => {
+    _ = Net.write(console, "status\n".repeat(requests) + sooner)
+    wait(1s)
+    if sooner + later == "" { Net.shutdown(console) } else { _ = Net.write(console, later) }
+    wait(200ms)
+    expect send("manager", "go 2").last() == "ERR not_ready"
+  })
+}
+
 test "an operator whom the broker disconnects loses their ready too" {
   with_crew(() => {
     confirm_cue_2()
