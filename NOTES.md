@@ -25,6 +25,7 @@
 - A jump counts every cue of the earlier scenes as played, including those that need confirmation, and starts none of their follow-ons. Its settings aren't a go, and wait for no ready.
 - Until the first jump, `status` reports only the settings that cues have changed, so a restarted broker doesn't send the stage back to its opening state.
 - A client counts as disconnected once its machine hasn't answered, or a write to it has been stuck, for 5 seconds, or when it's 1 MB behind. That doesn't count the longest message that's waiting for it, or what's already being written. Its ready stands until then, and a go never counts the ready of one that's that far behind. It may stay silent for as long as it likes, so a frozen program on a working machine keeps its ready.
+- A client's commands wait while a write to it does. If that keeps a ready operator from being heard for a tenth of a second or so, they're disconnected as too slow, since they may be taking the ready back.
 - A client has 60 seconds from connecting to join, or it's closed with no message. Once it has joined, a line that isn't a command gets an error and leaves the connection open.
 - A public address gets 30 wrong tokens and then one every 2 seconds, with `try_later` in between. A token of 16 bytes or more is always checked, so guessing can't lock out the crew. Private addresses aren't limited.
 - A full broker turns newcomers away, and nobody who has joined loses their place.

@@ -187,6 +187,15 @@ fn Broker.drop_slow_clients(edit self, edit tx: Tx, production: Str) {
   @announce(edit tx, production)
 }
 
+// For a client whose commands are waiting behind a write to it.
+pub fn Broker.drop_if_ready(edit self, edit tx: Tx, production: Str, client: ClientId) {
+  claim stays_within(old self, self, production)
+
+  if not @shows.at(production).standbys.any((_, standby) => standby.ready.has(client)) { return }
+  @drop_slow_client(edit tx, production, client)
+  @announce(edit tx, production)
+}
+
 // The client leaves the show now, and not when its task next runs, since that task may be stuck in
 // a write. Its backlog is discarded, because a late go is worse than none.
 fn Broker.drop_slow_client(edit self, edit tx: Tx, production: Str, client: ClientId) {

@@ -372,6 +372,13 @@ test "disconnecting withdraws a ready, and coming back doesn't restore it" {
   })
 }
 
+fn read_replies(socket: net.Conn, count: Int) {
+  var heard = List<u8>()
+  while heard.utf8_lossy().count("OK\n") < count {
+    expect Net.read(socket, edit heard, 1 << 20) is :ok(_)
+  }
+}
+
 // Scenery is ready for cue 2, and its console has stopped reading. Each `status` that it sends
 // is answered with about 210 bytes for each of its `line_count` fly lines.
 fn with_deaf_console(line_count: Size, scenario: fn(net.Conn)) {
@@ -384,9 +391,7 @@ fn with_deaf_console(line_count: Size, scenario: fn(net.Conn)) {
 
     console = connect()
     _ = Net.write(console, "join tempest scenery {token_for("tempest/scenery")}\nready 2 1\n")
-    var heard = List<u8>()
-    while not heard.ends_with("OK\nOK\n") { _ = Net.read(console, edit heard, 1 << 20) }
-
+    read_replies(console, 2)
     expect receive("manager").last() == "BOARD 2 ready=sound,scenery waiting="
     scenario(console)
   })
@@ -413,6 +418,23 @@ test "whatever an operator has left unread, their ready ends when they withdraw 
     if sooner + later == "" { Net.shutdown(console) } else { _ = Net.write(console, later) }
     wait(200ms)
     expect send("manager", "go 2").last() == "ERR not_ready"
+  })
+}
+
+test "an operator who pauses in reading, and says nothing, keeps their ready" {
+  with_deaf_console(1000, console => {
+    _ = Net.write(console, "status\n")
+    wait(2s)
+    expect send("manager", "go 2") == ["GO 2", "OK"]
+  })
+}
+
+test "an operator who isn't ready may send commands behind a stuck write" {
+  with_deaf_console(1000, console => {
+    _ = Net.write(console, "unready 2\nstatus\nready 2 1\n")
+    wait(2s)
+    read_replies(console, 3)
+    expect send("manager", "go 2").last() == "OK"
   })
 }
 

@@ -16,6 +16,9 @@ const time_to_join = 60s
 // How long a client's machine may be unresponsive before it counts as disconnected.
 const max_silence = 5s
 
+// How long a write may keep a ready operator from being heard.
+const max_unheard = 100ms
+
 pub const options: listener.Options = listener.Options {
   files_per_connection: 0,
   write_timeout: max_silence,
@@ -91,7 +94,7 @@ fn serve_member(edit connection: listener.Connection, member: Member) {
   connection.idle_timeout = forever  // An operator may have nothing to say for a whole act.
   loop {
     outbox = shared_state.change(Shared, (broker, _) => broker.take_outbox(client))
-    connection.send(outbox.text)
+    send_to_member(edit connection, member, outbox.text)
     if outbox.is_last { return }
 
     connection.mark_idle()
@@ -106,6 +109,26 @@ fn serve_member(edit connection: listener.Connection, member: Member) {
       none => broker.tell(edit tx, client, "ERR bad_command\n")
     })
   }
+}
+
+// Nothing is read while a write waits, and what an operator sends meanwhile may be an unready. So
+// one who is ready is dropped, and the cue doesn't go on their word.
+fn send_to_member(edit connection: listener.Connection, member: Member, text: Str) {
+  socket = connection.socket
+  has_next_line = connection.buffered().has('\n')
+  tasks.cancel_when(
+    () => {
+      connection.send(text)
+      if not has_next_line { connection.flush() }  // Or the next read would, with nobody watching.
+    },
+    () => while tasks.sleep(max_unheard) is :woke {
+      if not has_next_line and Net.peek(socket) is :quiet { continue }
+      shared_state.change(
+        Shared,
+        (broker, tx) => broker.drop_if_ready(edit tx, member.production, member.client),
+      )
+    },
+  )
 }
 
 pub fn send_goodbye(socket: net.Conn, reason: listener.EndReason) {
