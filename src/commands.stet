@@ -66,6 +66,19 @@ pub fn run(edit show: Show, client: ClientId, command: Command, now: MonotonicTi
         and standby.cue.changes.has(department))
   }
 
+  // An unready can't be refused or ignored while its sender stays ready.
+  claim if command is :unready(name) and show.standbys.get(name) is some(standby) {
+    not standby.ready.has(client)
+  }
+
+  // Nor can a manager's cancel or jump leave a cue pending.
+  claim if role == :manager and command is :cancel(name) { not show.standbys.has(name) }
+  claim if role == :manager
+      and command is :jump(scene)
+      and show.sheet.scenes.any(other => other.name == scene) {
+    show.standbys.is_empty()
+  }
+
   match (show.crew[client], command) {
     (:manager, :standby(cue)) => show.stand_by(cue)
     (:manager, :go(cue)) => show.go(cue, now)
