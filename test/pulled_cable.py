@@ -23,7 +23,8 @@ def ignore_all_packets(connection):
 
 
 cue = {"name": "1", "confirm": True, "set": {"scenery": {"trap": "open"}}}
-sheet = {"departments": {"scenery": {"trap": "shut"}}, "scenes": [{"name": "a", "cues": [cue]}]}
+cues = [cue, {**cue, "name": "2"}]
+sheet = {"departments": {"scenery": {"trap": "shut"}}, "scenes": [{"name": "a", "cues": cues}]}
 with running_broker(sheet):
     operator = Client("scenery")
     manager = Client("manager")
@@ -42,3 +43,19 @@ with running_broker(sheet):
     assert manager.read() == "CREW scenery=0"
     manager.send("go 1")
     assert manager.read() == "ERR not_ready"
+
+    # The first signal that goes unanswered starts the 5 seconds again, but later ones don't.
+    operator = Client("scenery")
+    operator.ask("ready 1 1")
+    manager.ask("status")
+    ignore_all_packets(operator.socket)
+    pulled = time.monotonic()
+    time.sleep(2)
+    manager.ask("standby 2")
+    signaled = time.monotonic()
+    time.sleep(3)
+    manager.send("cancel 2")
+    while manager.read() != "BOARD 1 ready= waiting=scenery":
+        pass
+    print(f"with signals, noticed after {time.monotonic() - pulled:.1f} s")
+    assert time.monotonic() - signaled < 7.5
