@@ -15,7 +15,7 @@ const tempest: [u8] = embed "../sheets/tempest.json"
 const token_names = [
   "tempest/manager", "tempest/lights", "tempest/sound", "tempest/scenery",
   "tour/manager", "tour/lights", "tour/sound", "tour/scenery",
-  "tempest/pyro", "hamlet/lights",
+  "tempest/lx", "tempest/pyro", "hamlet/lights",
 ]
 
 fn token_for(name: Str) -> Text { "the-secret-of-{name}" }
@@ -572,6 +572,73 @@ test "a follow-on that lacks its confirmation is held until the manager calls it
     wait(1m)
     expect receive("scenery") == []
     expect send("manager", "go 6").has("GO 6")
+  })
+}
+
+// ## A go that comes after follow-ons
+
+// Cues 1 to 4 each set x to their own number. Cue 1 starts 2 after `delay_ms`, and 2 starts 3 at
+// once.
+fn with_chain(delay_ms: Int, confirms_2: Bool, scenario: fn()) {
+  source = `{"departments": {"lx": {"x": "0"}}, "scenes": [{"name": "a", "cues": [`
+    + `{"name": "1", "set": {"lx": {"x": "1"}}, "starts": {"2": DELAY}},`
+    + `{"name": "2", "set": {"lx": {"x": "2"}}, "starts": {"3": 0}, "confirm": CONFIRM},`
+    + `{"name": "3", "set": {"lx": {"x": "3"}}},`
+    + `{"name": "4", "set": {"lx": {"x": "4"}}}]}, {"name": "b", "cues": []}]}`
+  with_sheet(source.replace("DELAY", "{delay_ms}").replace("CONFIRM", "{confirms_2}"), () => {
+    for role in ["lx", "manager"] { _ = join(role, role) }
+
+    scenario()
+  })
+}
+
+// Sends both goes in one write, and returns what lx gets after the two standbys.
+fn go_1_and_4() -> List<Text> {
+  expect send("manager", "standby 1\nstandby 4") == ["STANDBY 1 1", "OK", "STANDBY 4 2", "OK"]
+  expect receive("lx") == ["STANDBY 1 1 x=1", "STANDBY 4 2 x=4"]
+  expect send("manager", "go 1\ngo 4").count(line => line == "OK") == 2
+  receive("lx")
+}
+
+test "a go doesn't overtake follow-ons that are already due" {
+  with_chain(0, false, () => {
+    expect go_1_and_4() == [
+      "GO 1 x=1",
+      "STANDBY 2 3 x=2", "FOLLOW 2 0", "GO 2 x=2",
+      "STANDBY 3 4 x=3", "FOLLOW 3 0", "GO 3 x=3",
+      "GO 4 x=4",
+    ]
+    expect send("lx", "status") == ["SETTINGS x=4", "OK"]
+    _ = send("manager", "jump b")
+    expect receive("lx") == ["JUMP b", "SETTINGS x=4"]
+  })
+}
+
+test "a follow-on that's due but not confirmed is held before the next go" {
+  with_chain(0, true, () => {
+    expect go_1_and_4() == ["GO 1 x=1", "STANDBY 2 3 x=2", "FOLLOW 2 0", "HELD 2", "GO 4 x=4"]
+  })
+}
+
+test "a go doesn't wait for a countdown that has time left" {
+  with_chain(2000, false, () => {
+    expect go_1_and_4() == ["GO 1 x=1", "STANDBY 2 3 x=2", "FOLLOW 2 2000", "GO 4 x=4"]
+    wait(1700ms)
+    expect receive("lx") == []
+    wait(300ms)
+    expect receive("lx") == ["GO 2 x=2", "STANDBY 3 4 x=3", "FOLLOW 3 0", "GO 3 x=3"]
+  })
+}
+
+test "a go for a follow-on that's already due finds that it has gone" {
+  with_chain(0, false, () => {
+    _ = send("manager", "standby 1")
+    expect send("manager", "go 1\ngo 2") == [
+      "GO 1", "STANDBY 2 2", "FOLLOW 2 0", "OK",
+      "GO 2", "STANDBY 3 3", "FOLLOW 3 0", "GO 3", "ERR not_on_standby",
+    ]
+    expect receive("lx").filter(line => line.starts_with("GO "))
+      == ["GO 1 x=1", "GO 2 x=2", "GO 3 x=3"]
   })
 }
 
