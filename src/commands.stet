@@ -1,7 +1,7 @@
 // What a client can ask of its show, and who may ask it.
 import ./events { Call, Event }
 import ./sheet { Word }
-import ./show { ClientId, Refusal, Show, is_cleared, is_ready, leaves_others_alone }
+import ./show { ClientId, Refusal, Show, has_nothing_due, is_cleared, is_ready, leaves_others_alone }
 import ./status
 
 pub type Command =
@@ -25,6 +25,11 @@ spec fn has_called_nothing(before: Show, after: Show) -> Bool {
 // Returns any events that are for this client alone.
 pub fn run(edit show: Show, client: ClientId, command: Command, now: MonotonicTime) -> List<Event>
     fails Refusal {
+  // A manager's go never overtakes a follow-on that's already due.
+  proved require if command is :go(_) and show.crew.get(client) == :manager {
+    has_nothing_due(show, now)
+  }
+
   spec role = (old show).crew.get(client)
   claim if fails { identical(show, old show) }
 

@@ -218,7 +218,10 @@ fn Model.carry_out(edit self, seat: Int, request: Request) {
 
   match request {
     :standby(cue) => @stand_by(cue)
-    :go(cue) => @go(cue)
+    :go(cue) => {
+      @run_timers()
+      @go(cue)
+    }
     :cancel(cue) => @cancel(cue)
     :jump(scene) => @jump(scene)
     :ready(cue, is_stale) => @answer(seat, cue, true, is_stale)
@@ -332,14 +335,20 @@ fn Stage.run_timers_and_compare(edit self) {
   }
 
   @model.run_timers()
+  @compare()
+}
+
+fn Stage.compare(edit self) {
   for seat, client in @clients {
     outbox = shared_state.change(Shared, (broker, _) => broker.take_outbox(client))
     expect outbox.text == replace(edit @model.heard[seat], "")
   }
 }
 
-// Most steps are in the first production, so that it gets far into a show.
-data Turn { step: Step, stage: Small, ticks: Bool }
+// Most steps are in the first production, so that it gets far into a show. With `next_step`, the
+// timers don't get to run first.
+data Turn { step: Step, stage: Small, followed_by: Sequel }
+type Sequel = next_step | timers | tick
 
 test "everyone in two productions hears what the model says" (
   plans: [[Plan; 4]; 2],
@@ -356,9 +365,12 @@ test "everyone in two productions hears what the model says" (
 
     for turn in turns {
       stages[turn.stage / 2].take_step(turn.step)
+      for edit stage in stages { stage.compare() }
+
+      if turn.followed_by is :next_step { continue }
       for edit stage in stages { stage.run_timers_and_compare() }
 
-      if not turn.ticks { continue }
+      if turn.followed_by is not :tick { continue }
       _ = tasks.sleep(1ms)
       for edit stage in stages {
         stage.model.now += 1
@@ -371,5 +383,28 @@ test "everyone in two productions hears what the model says" (
 
       stage.run_timers_and_compare()
     }
+  }
+}
+
+test "goes that come faster than the timer do what the model says" (
+  plans: [Plan; 4],
+  is_answered: [Bool; 4],
+  goes: [CueOrUnknown; 4],
+) {
+  var stage = Stage { name: "p", model: Model { plans: copy plans[..] } }
+  with Shared = broker.new(Map.of_pairs([(Word("p"), sheet.parse(sheet_json(plans)))])) {
+    for cue in 0..cue_count {
+      stage.take_step(:standby(cue))
+      if is_answered[cue] { stage.take_step(:everyone_ready(cue)) }
+    }
+
+    for cue in goes {
+      // An operator's go is refused, and hurries nothing along.
+      for seat in [1, 0] { stage.ask(seat, :go(cue)) }
+
+      stage.compare()
+    }
+
+    stage.run_timers_and_compare()
   }
 }

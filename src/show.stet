@@ -536,6 +536,13 @@ spec fn has_its_turn(show: Show, name: Word) -> Bool {
   }
 }
 
+// No follow-on is waiting just for the timer: each has time left, or is behind one that has.
+pub spec fn has_nothing_due(show: Show, now: MonotonicTime) -> Bool {
+  every name, standby in show.standbys {
+    if standby.timing is :due(due, _) { now < due or not has_its_turn(show, name) }
+  }
+}
+
 // `offset` is that of its turn, and `position` is the cue's place on the sheet.
 pub data Countdown { cue: Word, due: MonotonicTime, offset: Duration, position: Int }
 
