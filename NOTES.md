@@ -8,7 +8,7 @@
 - **Which departments does a confirmed cue require?** The spec doesn't say. Here it's every department that the cue changes.
 - **If a department has two operators, must both be ready?** Here one is enough, so that a spare console doesn't hold up the show.
 - **What if a delayed cue needs confirmation, and doesn't have it when its time comes?** Here it's held, and only the stage manager's `go` releases it. A late ready never starts it, since that would move scenery at a moment that nobody chose.
-- **Does "in order" mean the sheet's order?** Here it does. Delays can make a performance run two cues the other way round, and if both change the same setting, a jump gives the value of the one that's lower on the sheet. The manager can do the same, with a `go` that arrives before a follow-on has gone, even one with no delay.
+- **Does "in order" mean the sheet's order?** Here it does. Delays can make a performance run two cues the other way round, and if both change the same setting, a jump gives the value of the one that's lower on the sheet.
 
 ## Rules that must always hold
 1. A cue that needs confirmation never goes, by hand or after a delay, unless each of its departments has an operator who is ready for this standby.
@@ -18,13 +18,15 @@
 5. A cue only goes from standby, and once for each standby. A delayed cue never goes early by itself.
 6. I get the signals for my department's cues in my production, in order, and no others.
 7. Only the stage manager calls cues, and only a department's own operators answer for it.
+8. My `go` never overtakes a follow-on that's already due.
 
 ## Other rules
 - The manager may put any cue on standby, in any scene and even if it has gone before. Only `jump` makes up for skipped cues.
 - A production may have several managers, and a department several operators. Each operator gets all of the department's signals, and can take back only their own ready.
 - A cue that needs no confirmation goes even if a department is absent or isn't ready.
 - A follow-on's delay counts from when its lead really went. Countdowns carry on with no manager connected.
-- The follow-ons that one `go` leads to keep the order that the sheet's delays add up to, so one may wait for another that's running late. Those that are due together go in the sheet's order.
+- The follow-ons that one `go` leads to keep the order that the sheet's delays add up to, so one may wait for another that's running late, and isn't due until that one has had its turn. Those that are due together go in the sheet's order.
+- While a `go` waits for follow-ons, that manager is sent nothing, and then gets it all as one message. Everyone else is served as usual. If the standby that the `go` was sent for ends meanwhile, the answer is `ERR not_on_standby`, even if the cue has a new one.
 - A follow-on can be put on standby before its lead goes, and keeps the readiness that it gathers. `go` starts it early. Canceling it doesn't stop a later go of its lead from starting it, and a lead that goes again restarts its countdown.
 - A jump counts every cue of the earlier scenes as played, including those that need confirmation, and starts none of their follow-ons. Its settings aren't a go, and wait for no ready.
 - Until the first jump, `status` reports only the settings that cues have changed, so a restarted broker doesn't send the stage back to its opening state.

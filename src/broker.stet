@@ -3,7 +3,7 @@
 import shared_state { SharedState, Table, Tx, Visitor }
 import tasks
 import ./commands { Command }
-import ./events { Event, Role }
+import ./events { Call, Event, Role }
 import ./protocol
 import ./sheet { Sheet, Word }
 import ./show { ClientId, Refusal, Show }
@@ -102,19 +102,69 @@ pub fn Broker.leave(edit self, edit tx: Tx, production: Str, client: ClientId) {
   @announce(edit tx, production)
 }
 
-pub fn Broker.run(edit self, edit tx: Tx, production: Str, client: ClientId, command: Command) {
+// Carries out a command. A manager's go comes after the follow-ons that are due.
+pub fn run_in_turn(production: Str, client: ClientId, command: Command) {
+  call = match command {
+    :go(cue) => shared_state.read(Shared, broker => broker.shows.at(production).call_of(cue))
+    else => none
+  }
+
+  loop {
+    progress = shared_state.change(
+      Shared,
+      (broker, tx) => broker.run(edit tx, production, client, command, call),
+    )
+
+    // As in the timer, the pause lets other clients be served between the cues of a long chain.
+    if progress is :done or tasks.sleep(0ms) is not :woke { return }
+  }
+}
+
+// A go is postponed if a follow-on was due, which has gone or been held in its place.
+pub type Progress = done | postponed
+
+// For a go, `call` is that of the standby which its cue had when the go was read.
+pub fn Broker.run(
+  edit self,
+  edit tx: Tx,
+  production: Str,
+  client: ClientId,
+  command: Command,
+  call: Call? = none,
+) -> Progress {
   claim stays_within(old self, self, production)
   claim before commands.run(_, sender, sent, _) { sender == client and sent == command }
 
+  now = Clock.monotonic()
   if command is :go(_) { @drop_slow_clients(edit tx, production) }
   edit show = @shows.at_to_edit(production)
-  role = show.crew.get(client) else return  // It has just been dropped for being slow.
-  report = commands.run(edit show, client, command, Clock.monotonic()) catch refusal {
-    return @tell(edit tx, client, protocol.refusal_line(refusal))
+  role = show.crew.get(client) else return :done  // It has just been dropped for being slow.
+  if role is :manager and command is :go(cue) {
+    if show.next_countdown() is some(next) and next.due <= now {
+      show.end_countdown(now)
+      @announce(edit tx, production)
+
+      // Nothing is written to the manager until the go is answered, so it's all one message.
+      edit outbox = @outboxes.at_to_edit(client)
+      outbox.longest_message = outbox.text.size
+      return :postponed
+    }
+
+    // If the cue went meanwhile, a later follow-on may have put it on standby again.
+    if call is not none and show.call_of(cue) != call {
+      @tell(edit tx, client, protocol.refusal_line(:not_on_standby))
+      return :done
+    }
+  }
+
+  report = commands.run(edit show, client, command, now) catch refusal {
+    @tell(edit tx, client, protocol.refusal_line(refusal))
+    return :done
   }
 
   @announce(edit tx, production)
   @tell(edit tx, client, protocol.reply_lines(report, role))
+  :done
 }
 
 // Tells a production's crew what has happened since the last call.

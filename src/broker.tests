@@ -1,14 +1,18 @@
 // Each standby and go is about 200 bytes a setting to the scenery department.
-fn wide_sheet(setting_count: Size = 100) -> Sheet {
+fn wide_sheet(setting_count: Size = 100, delay: Duration = 0ms) -> Sheet {
   settings =
     Map.of(List.filled_by(setting_count, i => i), i => (Word("line-{i}"), Word("x".repeat(200))))
   changes = Map.of_pairs([(Word("scenery"), settings)])
   cues: List<sheet.Cue> = [
     sheet.Cue { name: "wide", changes },
-    sheet.Cue { name: "lead", changes, follow_ons: Map.of_pairs([(Word("trap"), 0ms)]) },
+    sheet.Cue { name: "lead", changes, follow_ons: Map.of_pairs([(Word("trap"), delay)]) },
     sheet.Cue { name: "trap", changes, needs_confirmation: true },
   ]
   Sheet.new(changes, [sheet.Scene { name: "a", cues }])
+}
+
+fn Broker.ask(edit self, edit tx: Tx, client: ClientId, command: Command) {
+  expect @run(edit tx, "p", client, command) == :done
 }
 
 test "a client that falls too far behind loses its ready at once, and the rest carry on" {
@@ -17,11 +21,11 @@ test "a client that falls too far behind loses its ready at once, and the rest c
   manager = broker.join(edit tx, "p", :manager)
   slow = broker.join(edit tx, "p", :operator("scenery"))
   quick = broker.join(edit tx, "p", :operator("scenery"))
-  broker.run(edit tx, "p", manager, :standby("trap"))
-  broker.run(edit tx, "p", slow, :ready("trap", events.Call(1)))
+  broker.ask(edit tx, manager, :standby("trap"))
+  broker.ask(edit tx, slow, :ready("trap", events.Call(1)))
   for _ in 0..30 {
-    broker.run(edit tx, "p", manager, :standby("wide"))
-    broker.run(edit tx, "p", manager, :go("wide"))
+    broker.ask(edit tx, manager, :standby("wide"))
+    broker.ask(edit tx, manager, :go("wide"))
     expect broker.take_outbox(quick).text.contains("GO wide")
   }
 
@@ -29,8 +33,8 @@ test "a client that falls too far behind loses its ready at once, and the rest c
     .contains("BOARD trap ready= waiting=scenery\nCREW scenery=1\n")
 
   // Its task may still read a command before it sees that it was dropped.
-  broker.run(edit tx, "p", slow, :ready("trap", events.Call(1)))
-  broker.run(edit tx, "p", manager, :go("trap"))
+  broker.ask(edit tx, slow, :ready("trap", events.Call(1)))
+  broker.ask(edit tx, manager, :go("trap"))
   expect broker.take_outbox(manager).text == "ERR not_ready\n"
   expect broker.take_outbox(slow) == Outbox { text: "BYE too_slow\n", is_last: true }
 
@@ -40,17 +44,17 @@ test "a client that falls too far behind loses its ready at once, and the rest c
 
 test "a ready doesn't clear a go that its operator is too far behind to be sent" {
   var broker = Broker {}, tx = Tx.for_test()
-  broker.shows.put("p", Show(wide_sheet()))
+  broker.shows.put("p", Show(wide_sheet(delay: 1s)))
   manager = broker.join(edit tx, "p", :manager)
   slow = broker.join(edit tx, "p", :operator("scenery"))
-  broker.run(edit tx, "p", manager, :standby("lead"))
-  broker.run(edit tx, "p", manager, :go("lead"))
-  broker.run(edit tx, "p", slow, :ready("trap", events.Call(2)))
+  broker.ask(edit tx, manager, :standby("lead"))
+  broker.ask(edit tx, manager, :go("lead"))
+  broker.ask(edit tx, slow, :ready("trap", events.Call(2)))
 
   // The go is the very next event after the one that takes the backlog past 1 MB.
   var is_on_standby = false
   while broker.outboxes.at(slow).backlog() <= 1 << 20 {
-    broker.run(edit tx, "p", manager, if is_on_standby { :go("wide") } else { :standby("wide") })
+    broker.ask(edit tx, manager, if is_on_standby { :go("wide") } else { :standby("wide") })
     is_on_standby = not is_on_standby
     expect broker.shows.at("p").standbys["trap"].ready.has(slow)
   }
@@ -59,9 +63,10 @@ test "a ready doesn't clear a go that its operator is too far behind to be sent"
   withdrawal = "BOARD trap ready= waiting=scenery\nCREW scenery=0\n"
   is_by_hand = each(true, false)
   if is_by_hand {
-    broker.run(edit tx, "p", manager, :go("trap"))
+    broker.ask(edit tx, manager, :go("trap"))
     expect broker.take_outbox(manager).text == "{withdrawal}ERR not_ready\n"
   } else {
+    _ = tasks.sleep(1s)
     broker.end_countdown(edit tx, "p")
     expect broker.take_outbox(manager).text == "{withdrawal}HELD trap\n"
   }
@@ -71,7 +76,7 @@ test "a long report doesn't get a client dropped as it joins" {
   var broker = Broker {}, tx = Tx.for_test()
   broker.shows.put("p", Show(wide_sheet(setting_count: 6000)))
   manager = broker.join(edit tx, "p", :manager)
-  broker.run(edit tx, "p", manager, :jump("a"))
+  broker.ask(edit tx, manager, :jump("a"))
   latecomer = broker.join(edit tx, "p", :operator("scenery"))
   outbox = broker.take_outbox(latecomer)
   expect not outbox.is_last
@@ -83,7 +88,7 @@ test "a jump's long settings don't get an operator dropped by the next signal" {
   broker.shows.put("p", Show(wide_sheet(setting_count: 6000)))
   manager = broker.join(edit tx, "p", :manager)
   operator = broker.join(edit tx, "p", :operator("scenery"))
-  broker.run(edit tx, "p", manager, :jump("a"))
+  broker.ask(edit tx, manager, :jump("a"))
   _ = broker.join(edit tx, "p", :operator("scenery"))
   outbox = broker.take_outbox(operator)
   expect not outbox.is_last
@@ -97,19 +102,85 @@ test "no one message, however long, gets an operator dropped" {
   broker.shows.put("p", Show(wide_sheet(setting_count)))
   manager = broker.join(edit tx, "p", :manager)
   operator = broker.join(edit tx, "p", :operator("scenery"))
-  broker.run(edit tx, "p", manager, :standby("trap"))
-  broker.run(edit tx, "p", operator, :ready("trap", events.Call(1)))
+  broker.ask(edit tx, manager, :standby("trap"))
+  broker.ask(edit tx, operator, :ready("trap", events.Call(1)))
   _ = broker.take_outbox(operator)
 
   // It comes between short ones, and then everything looks for slow clients.
   broker.tell(edit tx, operator, "ERR bad_command\n")
-  broker.run(edit tx, "p", if long is :status { operator } else { manager }, long)
+  broker.ask(edit tx, if long is :status { operator } else { manager }, long)
   broker.tell(edit tx, operator, "ERR bad_command\n".repeat(2000))
-  broker.run(edit tx, "p", manager, :go("lead"))
+  broker.ask(edit tx, manager, :go("lead"))
   broker.end_countdown(edit tx, "p")
   _ = broker.join(edit tx, "p", :operator("scenery"))
 
   outbox = broker.take_outbox(operator)
   expect not outbox.is_last
   expect outbox.text.size > 200 * setting_count
+}
+
+// ## Goes and follow-ons
+
+// No timer runs in these tests, so it's as late as can be.
+
+// Each cue is listed with those that it starts.
+fn broker_with(starts: [(Str, List<(Str, Duration)>)]) -> SharedState<Broker> {
+  changes = Map.of_pairs([(Word("scenery"), Map<Word, Word>())])
+  cues = starts.map(((name, followers)) => sheet.Cue {
+    name: Word(name),
+    changes,
+    follow_ons: Map.of(followers, ((follower, delay)) => (Word(follower), delay)),
+  })
+
+  new(Map.of_pairs([(Word("p"), Sheet.new(changes, [sheet.Scene { name: "a", cues }]))]))
+}
+
+fn join_manager() -> ClientId {
+  shared_state.change(Shared, (broker, tx) => broker.join(edit tx, "p", :manager))
+}
+
+// Returns what the client has been sent by the time that its last command is answered.
+fn answer_to(client: ClientId, requests: [Command]) -> Text {
+  for command in requests { run_in_turn("p", client, command) }
+
+  shared_state.change(Shared, (broker, _) => broker.take_outbox(client)).text
+}
+
+test "a go waits for what's due in every sequence, in the order that it fell due" {
+  with Shared = broker_with([("1", [("3", 2s)]), ("2", [("4", 1s)]), ("3", []), ("4", [])]) {
+    manager = join_manager()
+    _ = answer_to(manager, [:standby("1"), :go("1"), :standby("2"), :go("2"), :standby("1")])
+    _ = tasks.sleep(2s)
+    expect answer_to(manager, [:go("1")]) == "GO 4\nGO 3\nGO 1\nSTANDBY 3 6\nFOLLOW 3 2000\nOK\n"
+  }
+}
+
+test "a go doesn't repeat a cue that has just gone by itself, even if it's on standby again" {
+  with Shared = broker_with([("1", [("2", 2s)]), ("2", [("3", 1s)]), ("3", [])]) {
+    manager = join_manager()
+    _ = answer_to(manager, [:standby("2"), :go("2"), :standby("1"), :go("1")])
+    _ = tasks.sleep(2s)
+    expect answer_to(manager, [:go("3")])
+      == "GO 3\nGO 2\nSTANDBY 3 5\nFOLLOW 3 1000\nERR not_on_standby\n"
+  }
+}
+
+test "a go doesn't make a follow-on go early or out of its turn" {
+  starts: [(Str, List<(Str, Duration)>)] = [
+    ("1", [("2", 1s), ("4", 2s)]),
+    ("2", [("3", 1s)]),
+    ("3", []),
+    ("4", []),
+    ("5", []),
+  ]
+  with Shared = broker_with(starts) {
+    manager = join_manager()
+    _ = answer_to(manager, [:standby("1"), :go("1"), :standby("5")])
+    _ = tasks.sleep(2s)
+
+    // Cue 2 is a second late, so 3 has time left, and 4 isn't due until 3 has gone.
+    expect answer_to(manager, [:go("5")]) == "GO 2\nSTANDBY 3 5\nFOLLOW 3 1000\nGO 5\nOK\n"
+    _ = tasks.sleep(1s)
+    expect answer_to(manager, [:go("5")]) == "GO 3\nGO 4\nERR not_on_standby\n"
+  }
 }

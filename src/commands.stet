@@ -1,7 +1,9 @@
 // What a client can ask of its show, and who may ask it.
 import ./events { Call, Event }
 import ./sheet { Word }
-import ./show { ClientId, Refusal, Show, has_nothing_due, is_cleared, is_ready, leaves_others_alone }
+import ./show {
+  ClientId, Refusal, Show, has_nothing_due, is_cleared, is_ready, leaves_others_alone,
+}
 import ./status
 
 pub type Command =

@@ -310,7 +310,7 @@ fn Stage.leave(edit self, seat: Int) {
 fn Stage.ask(edit self, seat: Int, request: Request) {
   @join(seat)
   command = protocol.parse_command(@model.line_for(request)) else panic("it's a command")
-  shared_state.change(Shared, (broker, tx) => broker.run(edit tx, @name, @clients[seat], command))
+  broker.run_in_turn(@name, @clients[seat], command)
   @model.ask(seat, request)
 }
 

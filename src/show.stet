@@ -385,6 +385,8 @@ pub fn Show.cancel(edit self, name: Word) fails Refusal {
   @events.push(:cancel(cue))
 }
 
+pub fn Show.call_of(self, name: Word) -> Call? { @standbys.get(name)?.call }
+
 fn Show.pending(self, name: Word) -> read Standby fails Refusal {
   @standbys.get(name)
     else fail if @sheet.cues.has(name) { Refusal.not_on_standby } else { Refusal.no_such_cue }

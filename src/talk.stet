@@ -104,10 +104,11 @@ fn serve_member(edit connection: listener.Connection, member: Member) {
       () => shared_state.read(Shared, broker => broker.has_output(client)),
     ) else continue
 
-    shared_state.change(Shared, (broker, tx) => match protocol.parse_command(line) {
-      some(command) => broker.run(edit tx, member.production, client, command)
-      none => broker.tell(edit tx, client, "ERR bad_command\n")
-    })
+    if protocol.parse_command(line) is some(command) {
+      broker.run_in_turn(member.production, client, command)
+    } else {
+      shared_state.change(Shared, (broker, tx) => broker.tell(edit tx, client, "ERR bad_command\n"))
+    }
   }
 }
 
