@@ -1,15 +1,5 @@
 # Notes
 
-## Open questions
-- **How long may the ready of a console that has lost its cable stand?** Here it's 5 to about 10 seconds, and a cue can go on it meanwhile. Shorter timers could keep that under 5, but then a single lost packet would disconnect a working console.
-- **Should a console have to show that it's alive?** Here it needn't, so that `nc` can be one, and a frozen program keeps its ready. A heartbeat would catch that, and a lost cable sooner, but every console would have to send it.
-- **Should call numbers differ after a restart?** Here they start again at 1, so a console that resends an old `ready` on rejoining may answer a new standby that its operator hasn't seen. Numbers taken from the clock would stop that, but would be long to type.
-- **Should a token under 16 bytes be refused?** Here it only gets a warning at startup, and on a private network a four-digit one can be guessed in a second.
-- **Which departments does a confirmed cue require?** The spec doesn't say. Here it's every department that the cue changes.
-- **If a department has two operators, must both be ready?** Here one is enough, so that a spare console doesn't hold up the show.
-- **What if a delayed cue needs confirmation, and doesn't have it when its time comes?** Here it's held, and only the stage manager's `go` releases it. A late ready never starts it, since that would move scenery at a moment that nobody chose.
-- **Does "in order" mean the sheet's order?** Here it does. Delays can make a performance run two cues the other way round, and if both change the same setting, a jump gives the value of the one that's lower on the sheet.
-
 ## Rules that must always hold
 1. A cue that needs confirmation never goes, by hand or after a delay, unless each of its departments has an operator who is ready for this standby.
 2. Once I've disconnected, my ready doesn't count, even if I come back.
@@ -23,17 +13,21 @@
 ## Other rules
 - The manager may put any cue on standby, in any scene and even if it has gone before. Only `jump` makes up for skipped cues.
 - A production may have several managers, and a department several operators. Each operator gets all of the department's signals, and can take back only their own ready.
+- A confirmed cue requires every department in it, and one ready operator of each is enough.
+- A follow-on that lacks its confirmation when it's due is held, and waits for the manager's `go`. A late ready never starts it.
 - A cue that needs no confirmation goes even if a department is absent or isn't ready.
 - A follow-on's delay counts from when its lead really went. Countdowns carry on with no manager connected.
 - The follow-ons that one `go` leads to keep the order that the sheet's delays add up to, so one may wait for another that's running late, and isn't due until that one has had its turn. Those that are due together go in the sheet's order.
 - While a `go` waits for follow-ons, that manager is sent nothing, and then gets it all as one message. Everyone else is served as usual. If the standby that the `go` was sent for ends meanwhile, the answer is `ERR not_on_standby`, even if the cue has a new one.
 - A follow-on can be put on standby before its lead goes, and keeps the readiness that it gathers. `go` starts it early. Canceling it doesn't stop a later go of its lead from starting it, and a lead that goes again restarts its countdown.
-- A jump counts every cue of the earlier scenes as played, including those that need confirmation, and starts none of their follow-ons. Its settings aren't a go, and wait for no ready.
+- A jump counts every cue of the earlier scenes as played, in the sheet's order and including those that need confirmation, and starts none of their follow-ons. Its settings aren't a go, and wait for no ready.
+- Call numbers start at 1 after a restart, and every `ready` is a new answer.
 - Until the first jump, `status` reports only the settings that cues have changed, so a restarted broker doesn't send the stage back to its opening state.
 - A client counts as disconnected once its machine hasn't answered for 5 seconds. The first signal that it misses starts that time again, so this can take about 10 seconds in all. Its ready stands until then. It may stay silent for as long as it likes, so a frozen program on a working machine keeps its ready.
 - It's also disconnected when a write to it has been stuck for 5 seconds, or when it's 1 MB behind, and a go never counts the ready of one that's that far behind. The 1 MB leaves out the longest message that's waiting for it, and what's already being written.
 - A client's commands wait while a write to it does. If that keeps a ready operator from being heard for a tenth of a second or so, they're disconnected as too slow, since they may be taking the ready back.
 - A client has 60 seconds from connecting to join, or it's closed with no message. Once it has joined, a line that isn't a command gets an error and leaves the connection open.
+- A token under 16 bytes gets only a warning at startup.
 - A public address gets 30 wrong tokens and then one every 2 seconds, with `try_later` in between. A token of 16 bytes or more is always checked, so guessing can't lock out the crew. Private addresses aren't limited.
 - A full broker turns newcomers away, and nobody who has joined loses their place.
 - Sheets and tokens are read once, at startup. Files that start with a dot or don't end in .json are ignored.
