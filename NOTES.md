@@ -9,6 +9,8 @@
 6. I get the signals for my department's cues in my production, in order, and no others.
 7. Only the stage manager calls cues, and only a department's own operators answer for it.
 8. My `go` never overtakes a follow-on that's already due.
+9. Once my console has been silent for its heartbeat's time, no cue goes on my ready.
+10. A console is never disconnected as silent before its time is up, or without having sent a `heartbeat`.
 
 ## Other rules
 - The manager may put any cue on standby, in any scene and even if it has gone before. Only `jump` makes up for skipped cues.
@@ -23,9 +25,12 @@
 - A jump counts every cue of the earlier scenes as played, in the sheet's order and including those that need confirmation, and starts none of their follow-ons. Its settings aren't a go, and wait for no ready.
 - Call numbers start at 1 after a restart, and every `ready` is a new answer.
 - Until the first jump, `status` reports only the settings that cues have changed, so a restarted broker doesn't send the stage back to its opening state.
-- A client counts as disconnected once its machine hasn't answered for 5 seconds. The first signal that it misses starts that time again, so this can take about 10 seconds in all. Its ready stands until then. It may stay silent for as long as it likes, so a frozen program on a working machine keeps its ready.
+- A client counts as disconnected once its machine hasn't answered for 5 seconds. The first signal that it misses starts that time again, so without a heartbeat, a lost cable can take about 10 seconds to notice. Its ready stands until then. A client with no heartbeat may stay silent for as long as it likes, so a frozen program on a working machine keeps its ready.
 - It's also disconnected when a write to it has been stuck for 5 seconds, or when it's 1 MB behind, and a go never counts the ready of one that's that far behind. The 1 MB leaves out the longest message that's waiting for it, and what's already being written.
 - A client's commands wait while a write to it does. If that keeps a ready operator from being heard for a tenth of a second or so, they're disconnected as too slow, since they may be taking the ready back.
+- A line that's waiting behind a write hasn't been read, so it doesn't start a heartbeat's time again. A manager isn't silent while their own `go` waits for follow-ons.
+- A heartbeat's MS is written in digits alone, with no sign.
+- A client that's disconnected as silent or too slow loses whatever was still queued for it, since a late go is worse than none.
 - A client has 60 seconds from connecting to join, or it's closed with no message. Once it has joined, a line that isn't a command gets an error and leaves the connection open.
 - A token under 16 bytes gets only a warning at startup.
 - A public address gets 30 wrong tokens and then one every 2 seconds, with `try_later` in between. A token of 16 bytes or more is always checked, so guessing can't lock out the crew. Private addresses aren't limited.
