@@ -102,8 +102,28 @@ pub fn Broker.leave(edit self, edit tx: Tx, production: Str, client: ClientId) {
   @announce(edit tx, production)
 }
 
+// Any whole line is a sign of life, even one that's refused.
+pub fn handle_line(production: Str, client: ClientId, line: [u8]) {
+  shared_state.change(Shared, (broker, tx) => broker.hear_from(edit tx, production, client))
+  if protocol.parse_command(line) is some(command) {
+    run_in_turn(production, client, command)
+  } else {
+    shared_state.change(Shared, (broker, tx) => broker.tell(edit tx, client, "ERR bad_command\n"))
+  }
+}
+
+// Starts a heartbeat's time again, unless it's already up.
+pub fn Broker.hear_from(edit self, edit tx: Tx, production: Str, client: ClientId) {
+  claim stays_within(old self, self, production)
+
+  if not @shows.at(production).heartbeats.has(client) { return }  // An edit would copy the show.
+  now = Clock.monotonic()
+  @drop_silent_clients(edit tx, production, now)
+  @shows.at_to_edit(production).hear_from(client, now)
+}
+
 // Carries out a command. A manager's go comes after the follow-ons that are due.
-pub fn run_in_turn(production: Str, client: ClientId, command: Command) {
+fn run_in_turn(production: Str, client: ClientId, command: Command) {
   call = match command {
     :go(cue) => shared_state.read(Shared, broker => broker.shows.at(production).call_of(cue))
     else => none
@@ -136,11 +156,13 @@ pub fn Broker.run(
   claim before commands.run(_, sender, sent, _) { sender == client and sent == command }
 
   now = Clock.monotonic()
+  @drop_silent_clients(edit tx, production, now)
   if command is :go(_) { @drop_slow_clients(edit tx, production) }
   edit show = @shows.at_to_edit(production)
-  role = show.crew.get(client) else return :done  // It has just been dropped for being slow.
+  role = show.crew.get(client) else return :done  // It has just been dropped.
   if role is :manager and command is :go(cue) {
     if show.next_countdown() is some(next) and next.due <= now {
+      show.hear_from(client, now)  // It isn't the manager's fault that no more is being read.
       show.end_countdown(now)
       @announce(edit tx, production)
 
@@ -206,7 +228,7 @@ fn Broker.deliver(edit self, edit tx: Tx, production: Str, events: [Event]) {
     }
 
     if @is_slow(client) {
-      @drop_slow_client(edit tx, production, client)
+      @drop_client(edit tx, production, client, :too_slow)
     } else {
       @tell(edit tx, client, protocol.event_lines(events, role))
     }
@@ -231,7 +253,7 @@ fn Broker.drop_slow_clients(edit self, edit tx: Tx, production: Str) {
   for client in slow_clients {
     invariant stays_within(old self, self, production)
 
-    @drop_slow_client(edit tx, production, client)
+    @drop_client(edit tx, production, client, :too_slow)
   }
 
   @announce(edit tx, production)
@@ -242,13 +264,30 @@ pub fn Broker.drop_if_ready(edit self, edit tx: Tx, production: Str, client: Cli
   claim stays_within(old self, self, production)
 
   if not @shows.at(production).standbys.any((_, standby) => standby.ready.has(client)) { return }
-  @drop_slow_client(edit tx, production, client)
+  @drop_client(edit tx, production, client, :too_slow)
   @announce(edit tx, production)
 }
 
+// The timer may be late, so this comes before each command too.
+fn Broker.drop_silent_clients(edit self, edit tx: Tx, production: Str, now: MonotonicTime) {
+  claim stays_within(old self, self, production)
+
+  silent_clients = @shows.at(production).silent_clients(now)
+  if silent_clients.is_empty() { return }
+  for client in silent_clients {
+    invariant stays_within(old self, self, production)
+
+    @drop_client(edit tx, production, client, :silent)
+  }
+
+  @announce(edit tx, production)
+}
+
+type DropReason = too_slow | silent
+
 // The client leaves the show now, and not when its task next runs, since that task may be stuck in
 // a write. Its backlog is discarded, because a late go is worse than none.
-fn Broker.drop_slow_client(edit self, edit tx: Tx, production: Str, client: ClientId) {
+fn Broker.drop_client(edit self, edit tx: Tx, production: Str, client: ClientId, why: DropReason) {
   claim if role_in(old self, production, client) is not none {
     stays_within(old self, self, production)
   }
@@ -258,13 +297,14 @@ fn Broker.drop_slow_client(edit self, edit tx: Tx, production: Str, client: Clie
   }
 
   @shows.at_to_edit(production).leave(client)
-  @outboxes.put(client, Outbox { text: "BYE too_slow\n", is_last: true })
+  @outboxes.put(client, Outbox { text: "BYE {why.name}\n", is_last: true })
   tx.wake_all(outbox_notify(client))
 }
 
 // ## Timers
 
-// Starts a production's delayed cues as they fall due, until it's canceled.
+// Starts a production's delayed cues as they fall due, and drops its clients as they fall silent,
+// until it's canceled.
 pub fn run_timer(production: Str) {
   changed = show_changed.derive_from_text(production)
 
@@ -280,13 +320,15 @@ pub fn run_timer(production: Str) {
 pub fn Broker.end_countdown(edit self, edit tx: Tx, production: Str) {
   claim stays_within(old self, self, production)
 
+  now = Clock.monotonic()
+  @drop_silent_clients(edit tx, production, now)
   @drop_slow_clients(edit tx, production)
-  @shows.at_to_edit(production).end_countdown(Clock.monotonic())
+  @shows.at_to_edit(production).end_countdown(now)
   @announce(edit tx, production)
 }
 
 fn next_due(production: Str) -> MonotonicTime? {
-  shared_state.read(Shared, broker => broker.shows.at(production).next_countdown()?.due)
+  shared_state.read(Shared, broker => broker.shows.at(production).next_deadline())
 }
 
 // ## Outboxes

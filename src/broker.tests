@@ -184,3 +184,80 @@ test "a go doesn't make a follow-on go early or out of its turn" {
     expect answer_to(manager, [:go("5")]) == "GO 3\nGO 4\nERR not_on_standby\n"
   }
 }
+
+// ## Heartbeats
+
+// The operator is ready for the trap, and has a heartbeat of one second.
+fn Broker.join_ready_operator(edit self, edit tx: Tx, manager: ClientId) -> ClientId {
+  operator = @join(edit tx, "p", :operator("scenery"))
+  @ask(edit tx, operator, :heartbeat(1s))
+  @ask(edit tx, operator, :ready("trap", @shows.at("p").standbys["trap"].call))
+  for client in [manager, operator] { _ = @take_outbox(client) }
+
+  operator
+}
+
+test "a ready ends with its heartbeat's time, even if the timer hasn't noticed" {
+  (silence, is_in_time) = each((999ms, true), (1s, false), (1h, false))
+  is_by_hand = each(true, false)
+  var broker = Broker {}, tx = Tx.for_test()
+  broker.shows.put("p", Show(wide_sheet(1, delay: if is_by_hand { 2h } else { 900ms })))
+  manager = broker.join(edit tx, "p", :manager)
+  broker.ask(edit tx, manager, :standby("lead"))
+  broker.ask(edit tx, manager, :go("lead"))
+  operator = broker.join_ready_operator(edit tx, manager)
+
+  _ = tasks.sleep(silence)
+  if is_by_hand {
+    broker.ask(edit tx, manager, :go("trap"))
+  } else if each(true, false) {
+    broker.end_countdown(edit tx, "p")
+  } else {
+    expect broker.run(edit tx, "p", manager, :go("wide")) == :postponed
+  }
+
+  withdrawal = "BOARD trap ready= waiting=scenery\nCREW scenery=0\n"
+  expect broker.take_outbox(manager).text == match (is_in_time, is_by_hand) {
+    (true, true) => "GO trap\nOK\n"
+    (true, false) => "GO trap\n"
+    (false, true) => "{withdrawal}ERR not_ready\n"
+    (false, false) => "{withdrawal}HELD trap\n"
+  }
+
+  expect broker.take_outbox(operator).is_last == not is_in_time
+}
+
+test "a line that's read too late doesn't save a console, and a colleague's ready still counts" {
+  var broker = Broker {}, tx = Tx.for_test()
+  broker.shows.put("p", Show(wide_sheet(1)))
+  manager = broker.join(edit tx, "p", :manager)
+  broker.ask(edit tx, manager, :standby("trap"))
+  late = broker.join_ready_operator(edit tx, manager)
+  prompt = broker.join_ready_operator(edit tx, manager)
+
+  _ = tasks.sleep(999ms)
+  broker.hear_from(edit tx, "p", prompt)
+  _ = tasks.sleep(1ms)
+  broker.hear_from(edit tx, "p", late)
+  broker.ask(edit tx, late, :heartbeat(60s))
+  expect broker.take_outbox(late) == Outbox { text: "BYE silent\n", is_last: true }
+
+  broker.ask(edit tx, manager, :go("trap"))
+  expect broker.take_outbox(manager).text
+    == "BOARD trap ready=scenery waiting=\nCREW scenery=1\nGO trap\nOK\n"
+}
+
+test "a manager isn't silent while their go waits for follow-ons" {
+  var broker = Broker {}, tx = Tx.for_test()
+  broker.shows.put("p", Show(wide_sheet(1)))
+  manager = broker.join(edit tx, "p", :manager)
+  for command in [Command.heartbeat(500ms), :standby("wide"), :standby("lead"), :go("lead")] {
+    broker.ask(edit tx, manager, command)
+  }
+
+  _ = tasks.sleep(400ms)
+  expect broker.run(edit tx, "p", manager, :go("wide")) == :postponed
+  _ = tasks.sleep(400ms)
+  broker.ask(edit tx, manager, :go("wide"))
+  expect broker.take_outbox(manager).text.ends_with("HELD trap\nGO wide\nOK\n")
+}

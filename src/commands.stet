@@ -14,6 +14,7 @@ pub type Command =
   | ready(cue: Word, call: Call)
   | unready(cue: Word)
   | status
+  | heartbeat(limit: Duration)
 
 spec fn has_called_nothing(before: Show, after: Show) -> Bool {
   identical(after.settings, before.settings)
@@ -39,7 +40,7 @@ pub fn run(edit show: Show, client: ClientId, command: Command, now: MonotonicTi
   claim (fails :not_allowed) == match command {
     :standby(_) | :go(_) | :cancel(_) | :jump(_) => role != :manager
     :ready(_, _) | :unready(_) => role is not some(:operator(_))
-    :status => false
+    :status | :heartbeat(_) => false
   }
 
   // Whatever an operator sends, nothing moves on stage, and nobody else's answer changes.
@@ -94,6 +95,7 @@ pub fn run(edit show: Show, client: ClientId, command: Command, now: MonotonicTi
     (:operator(_), :ready(cue, call)) => show.mark_ready(client, cue, call)
     (:operator(_), :unready(cue)) => show.withdraw_ready(client, cue)
     (_, :status) => return status.of(show, now)
+    (_, :heartbeat(limit)) => show.set_heartbeat(client, limit, now)
     else => fail Refusal.not_allowed
   }
 

@@ -4,7 +4,6 @@ import shared_state
 import tasks
 import ./broker { Shared }
 import ./events { Role }
-import ./protocol
 import ./sheet { Word }
 import ./show { ClientId }
 
@@ -309,8 +308,7 @@ fn Stage.leave(edit self, seat: Int) {
 
 fn Stage.ask(edit self, seat: Int, request: Request) {
   @join(seat)
-  command = protocol.parse_command(@model.line_for(request)) else panic("it's a command")
-  broker.run_in_turn(@name, @clients[seat], command)
+  broker.handle_line(@name, @clients[seat], @model.line_for(request))
   @model.ask(seat, request)
 }
 

@@ -34,8 +34,14 @@ pub fn parse_command(line: [u8]) -> Command? {
     ["ready", cue, call] => :ready(try Word.of(cue), Call(try call.to_int()))
     ["unready", cue] => :unready(try Word.of(cue))
     ["status"] => :status
+    ["heartbeat", ms] => :heartbeat(try parse_heartbeat_limit(ms))
     else => none
   }
+}
+
+fn parse_heartbeat_limit(word: Str) -> Duration? {
+  ms = try word.to_u64()
+  if 500 <= ms <= 60_000 { Duration.from_ms(Int(ms)) } else { none }
 }
 
 // ## To clients

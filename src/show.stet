@@ -34,6 +34,11 @@ pub data Standby {
   timing: Timing = :on_call,
 }
 
+// A client's promise to send a line at least every `limit`.
+pub data Heartbeat { limit: Duration, last_heard: MonotonicTime }
+
+fn Heartbeat.deadline(self) -> MonotonicTime { @last_heard + @limit }
+
 // Settings, by department.
 pub type InPlace = Map<Word, Frozen<Settings>>
 
@@ -46,6 +51,7 @@ pub type Show {
   // restarted in the middle of a show mustn't pass off the opening settings as current.
   pub readonly settings: InPlace = Map(),
 
+  pub readonly heartbeats: Map<ClientId, Heartbeat> = Map(),  // Only for those who have sent one.
   calls_made: Int = 0,
   pub readonly events: List<Event> = [],  // What the crew has yet to be told.
 }
@@ -218,6 +224,7 @@ pub fn Show.leave(edit self, client: ClientId) {
     if standby.ready.swap_remove(client) { @events.push(standby.readiness(@crew)) }
   }
 
+  @heartbeats.swap_remove(client)
   if @crew.swap_remove(client) is some(:operator(_)) { @events.push(@roll_call()) }
 }
 
@@ -228,6 +235,28 @@ pub fn Show.roll_call(self) -> Event {
   }
 
   :crew(operators)
+}
+
+// ## Heartbeats
+
+pub fn Show.set_heartbeat(edit self, client: ClientId, limit: Duration, now: MonotonicTime) {
+  @heartbeats[client] = Heartbeat { limit, last_heard: now }
+}
+
+// Starts the client's time again, if it has a heartbeat.
+pub fn Show.hear_from(edit self, client: ClientId, now: MonotonicTime) {
+  if edit @heartbeats.get(client) is some(heartbeat) { heartbeat.last_heard = now }
+}
+
+pub fn Show.silent_clients(self, now: MonotonicTime) -> List<ClientId> {
+  @heartbeats.keys().filter(client => @heartbeats[client].deadline() <= now)
+}
+
+// When a countdown next ends, or a heartbeat's time is up.
+pub fn Show.next_deadline(self) -> MonotonicTime? {
+  var deadlines = @heartbeats.map((_, heartbeat) => heartbeat.deadline())
+  if @next_countdown() is some(next) { deadlines.push(next.due) }
+  deadlines.min()
 }
 
 // ## Readiness

@@ -104,11 +104,7 @@ fn serve_member(edit connection: listener.Connection, member: Member) {
       () => shared_state.read(Shared, broker => broker.has_output(client)),
     ) else continue
 
-    if protocol.parse_command(line) is some(command) {
-      broker.run_in_turn(member.production, client, command)
-    } else {
-      shared_state.change(Shared, (broker, tx) => broker.tell(edit tx, client, "ERR bad_command\n"))
-    }
+    broker.handle_line(member.production, client, line)
   }
 }
 
