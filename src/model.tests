@@ -7,6 +7,7 @@ import ./events { Role }
 import ./sheet { Word }
 import ./show { ClientId }
 
+const tick_ms = 500  // The model counts time in ticks.
 const cue_count = 4
 const scene_count = 3
 const departments = ["lights", "sound"]
@@ -38,7 +39,7 @@ fn sheet_json(plans: [Plan]) -> Text {
     changes = departments
       .filter(department => plan.has(department))
       .map(department => "\"{department}\": \{\"s{plan.setting}\": \"{number}\"}")
-    follow_ons = starts(plans, number).map(cue => "\"{cue}\": {plans[cue].delay}")
+    follow_ons = starts(plans, number).map(cue => "\"{cue}\": {plans[cue].delay * tick_ms}")
     "\{\"name\": \"{number}\", \"confirm\": {plan.confirm}, "
       + "\"set\": \{{changes.join(",")}}, \"starts\": \{{follow_ons.join(",")}}}"
   })
@@ -61,6 +62,7 @@ type Request =
   | ready(cue: CueOrUnknown, is_stale: Bool)
   | unready(CueOrUnknown)
   | status
+  | heartbeat(ticks: Small)
 
 data Refused { reason: Text }
 
@@ -72,6 +74,8 @@ data Pending {
   is_held: Bool = false,
 }
 
+data Promise { limit: Int, ticks_silent: Int = 0 }
+
 data Model {
   plans: List<Plan>,
   pending: List<Pending> = [],
@@ -79,6 +83,7 @@ data Model {
   now: Int = 0,
   is_connected: List<Bool> = [false, false, false, false],  // by seat
   heard: List<Text> = ["", "", "", ""],                     // by seat
+  promises: Map<Int, Promise> = Map(),                      // by seat
   in_place: Map<Text, Map<Int, Text>> = Map(),              // by department, and then by setting
 }
 
@@ -151,7 +156,7 @@ fn Model.go(edit self, cue: Int) {
   for follower in starts(@plans, cue) {
     if @find(follower) is none { @stand_by(follower) }
     @pending[@find_or_refuse(follower)].due = @now + @plans[follower].delay
-    @signal(follower, "FOLLOW {follower} {@plans[follower].delay}")
+    @signal(follower, "FOLLOW {follower} {@plans[follower].delay * tick_ms}")
   }
 }
 
@@ -200,7 +205,7 @@ fn Model.report(edit self, seat: Int) {
     cue = pending.cue
     @signal_to(seat, cue, "STANDBY {cue} {pending.call}", shows_changes: true)
     if pending.due is some(due) {
-      @signal_to(seat, cue, "FOLLOW {cue} {due - @now}")
+      @signal_to(seat, cue, "FOLLOW {cue} {(due - @now) * tick_ms}")
     } else if pending.is_held {
       @signal_to(seat, cue, "HELD {cue}")
     }
@@ -211,7 +216,7 @@ fn Model.report(edit self, seat: Int) {
 
 fn Model.carry_out(edit self, seat: Int, request: Request) {
   is_for_operators = request is :ready(_, _) | :unready(_)
-  if request is not :status and is_for_operators == (seat == 0) {
+  if request is not :status | :heartbeat(_) and is_for_operators == (seat == 0) {
     fail Refused { reason: "not_allowed" }
   }
 
@@ -226,10 +231,13 @@ fn Model.carry_out(edit self, seat: Int, request: Request) {
     :ready(cue, is_stale) => @answer(seat, cue, true, is_stale)
     :unready(cue) => @answer(seat, cue, false)
     :status => @report(seat)
+    :heartbeat(0) => fail Refused { reason: "bad_command" }
+    :heartbeat(limit) => @promises[seat] = Promise { limit }
   }
 }
 
 fn Model.ask(edit self, seat: Int, request: Request) {
+  if edit @promises.get(seat) is some(promise) { promise.ticks_silent = 0 }
   @carry_out(seat, request) catch refused { return @tell(seat, "ERR {refused.reason}") }
   @tell(seat, "OK")
 }
@@ -242,9 +250,20 @@ fn Model.join(edit self, seat: Int) {
 
 fn Model.leave(edit self, seat: Int) {
   @is_connected[seat] = false
+  @promises.swap_remove(seat)
   for at in 0..@pending.size { @set_ready(at, seat, false) }
 
   if seat != 0 { @tell(0, @crew_line()) }
+}
+
+fn Model.tick(edit self) {
+  @now += 1
+  for seat in @promises.keys() {
+    @promises[seat].ticks_silent += 1
+    if @promises[seat].ticks_silent < @promises[seat].limit { continue }
+    @heard[seat] = "BYE silent\n"  // It isn't told of others who fall silent with it.
+    @leave(seat)
+  }
 }
 
 // Ends the countdowns that are due. Followers are later on the sheet, so one pass is enough.
@@ -272,6 +291,7 @@ fn Model.line_for(self, request: Request) -> Text {
     }
     :unready(cue) => "unready {cue}"
     :status => "status"
+    :heartbeat(ticks) => "heartbeat {ticks * tick_ms}"
   }
 }
 
@@ -283,6 +303,7 @@ type Step =
   | standby(CueNumber)
   | standby_and_go(CueNumber)
   | everyone_ready(CueNumber)
+  | heartbeat(Seat, Small)
   | leave(Seat)
   | reconnect(Seat)
 
@@ -303,7 +324,7 @@ fn Stage.join(edit self, seat: Int) {
 fn Stage.leave(edit self, seat: Int) {
   client = @clients.swap_remove(seat) else return
   shared_state.change(Shared, (broker, tx) => broker.leave(edit tx, @name, client))
-  @model.leave(seat)
+  if @model.is_connected[seat] { @model.leave(seat) }
 }
 
 fn Stage.ask(edit self, seat: Int, request: Request) {
@@ -319,6 +340,7 @@ fn Stage.take_step(edit self, step: Step) {
     :standby(cue) => @ask(0, :standby(cue))
     :standby_and_go(cue) => for request in [Request.standby(cue), :go(cue)] { @ask(0, request) }
     :everyone_ready(cue) => for seat in 1..4 { @ask(seat, :ready(cue, false)) }
+    :heartbeat(seat, ticks) => @ask(seat, :heartbeat(ticks))
     :leave(seat) => @leave(seat)
     :reconnect(seat) => {
       @leave(seat)
@@ -337,9 +359,11 @@ fn Stage.run_timers_and_compare(edit self) {
 }
 
 fn Stage.compare(edit self) {
-  for seat, client in @clients {
+  for seat, client in copy @clients {
     outbox = shared_state.change(Shared, (broker, _) => broker.take_outbox(client))
     expect outbox.text == replace(edit @model.heard[seat], "")
+    expect outbox.is_last == not @model.is_connected[seat]
+    if outbox.is_last { @leave(seat) }
   }
 }
 
@@ -369,9 +393,9 @@ test "everyone in two productions hears what the model says" (
       for edit stage in stages { stage.run_timers_and_compare() }
 
       if turn.followed_by is not :tick { continue }
-      _ = tasks.sleep(1ms)
+      _ = tasks.sleep(Duration.from_ms(tick_ms))
       for edit stage in stages {
-        stage.model.now += 1
+        stage.model.tick()
         stage.run_timers_and_compare()
       }
     }
