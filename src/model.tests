@@ -1,7 +1,6 @@
 // Plays random sheets and random steps through the broker, and compares every line that each client
 // gets with a plain model. The model calls none of the broker's code.
 import shared_state
-import tasks
 import ./broker { Shared }
 import ./events { Role }
 import ./sheet { Word }
@@ -367,6 +366,15 @@ fn Stage.compare(edit self) {
   }
 }
 
+// The simulated clock gains a millisecond after a few thousand changes, and the model's doesn't.
+shared type ManualClock { ms: Int = 0 }
+
+ManualClock is Clock {
+  fn now(self) -> Moment { Moment.from_ms(@ms) }
+  fn monotonic(self) -> MonotonicTime { MonotonicTime.distant_past() + Duration.from_ms(@ms) }
+  fn monotonic_micros(self) -> Int { @ms * 1000 }
+}
+
 // Most steps are in the first production, so that it gets far into a show. With `next_step`, the
 // timers don't get to run first.
 data Turn { step: Step, stage: Small, followed_by: Sequel }
@@ -375,7 +383,7 @@ type Sequel = next_step | timers | tick
 test "everyone in two productions hears what the model says" (
   plans: [[Plan; 4]; 2],
   turns: List<Turn>,
-) {
+) with Clock = ManualClock {} {
   var stages = [0, 1].map(at => Stage { name: "{at}", model: Model { plans: copy plans[at][..] } })
   sheets = Map.of(stages, stage => (Word(stage.name), sheet.parse(sheet_json(stage.model.plans))))
   with Shared = broker.new(sheets) {
@@ -393,7 +401,7 @@ test "everyone in two productions hears what the model says" (
       for edit stage in stages { stage.run_timers_and_compare() }
 
       if turn.followed_by is not :tick { continue }
-      _ = tasks.sleep(Duration.from_ms(tick_ms))
+      Clock.ms += tick_ms
       for edit stage in stages {
         stage.model.tick()
         stage.run_timers_and_compare()
