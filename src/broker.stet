@@ -6,7 +6,7 @@ import ./commands { Command }
 import ./events { Call, Event, Role }
 import ./protocol
 import ./sheet { Sheet, Word }
-import ./show { ClientId, Refusal, Show }
+import ./show { ClientId, Refusal, Show, has_nobody_silent, is_silent }
 import ./status
 
 const max_backlog = 1 << 20  // A client that falls more bytes behind than this is disconnected.
@@ -76,6 +76,15 @@ spec fn role_in(broker: Broker, production: Str, client: ClientId) -> Role? {
 }
 
 // ## Changing a show
+
+// Some of the production's heartbeats may have ended, and the rest are as they were.
+spec fn renews_no_heartbeat(before: Broker, after: Broker, production: Str) -> Bool {
+  every client: ClientId {
+    if after.shows.get(production)?.heartbeats.get(client) is some(heartbeat) {
+      before.shows.get(production)?.heartbeats.get(client) == heartbeat
+    }
+  }
+}
 
 // Returns an id that no other connection has had.
 pub fn Broker.join(edit self, edit tx: Tx, production: Str, role: Role) -> ClientId fails Refusal {
@@ -162,8 +171,8 @@ pub fn Broker.run(
   role = show.crew.get(client) else return :done  // It has just been dropped.
   if role is :manager and command is :go(cue) {
     if show.next_countdown() is some(next) and next.due <= now {
-      show.hear_from(client, now)  // It isn't the manager's fault that no more is being read.
       show.end_countdown(now)
+      show.hear_from(client, now)  // It isn't the manager's fault that no more is being read.
       @announce(edit tx, production)
 
       // Nothing is written to the manager until the go is answered, so it's all one message.
@@ -192,6 +201,7 @@ pub fn Broker.run(
 // Tells a production's crew what has happened since the last call.
 fn Broker.announce(edit self, edit tx: Tx, production: Str) {
   claim stays_within(old self, self, production)
+  claim renews_no_heartbeat(old self, self, production)
 
   tx.wake_all(show_changed.derive_from_text(production))
 
@@ -207,6 +217,7 @@ fn Broker.announce(edit self, edit tx: Tx, production: Str) {
 
 fn Broker.deliver(edit self, edit tx: Tx, production: Str, events: [Event]) {
   claim stays_within(old self, self, production)
+  claim renews_no_heartbeat(old self, self, production)
 
   // Each member gets exactly the lines for their role, unless they're too far behind.
   claim every client: ClientId {
@@ -218,6 +229,7 @@ fn Broker.deliver(edit self, edit tx: Tx, production: Str, events: [Event]) {
 
   crew = copy @shows.at(production).crew
   for client, role in crew {
+    invariant stays_within(old self, self, production)
     invariant every other: ClientId {
       if _rest.has(other) {
         identical(@outboxes.get(other), (old @outboxes).get(other))
@@ -247,11 +259,13 @@ fn Broker.is_slow(self, client: ClientId) -> Bool { @outboxes.at(client).backlog
 // This comes before a go, which mustn't count the ready of an operator who won't be sent it.
 fn Broker.drop_slow_clients(edit self, edit tx: Tx, production: Str) {
   claim stays_within(old self, self, production)
+  claim renews_no_heartbeat(old self, self, production)
 
   slow_clients = @shows.at(production).crew.keys().filter(client => @is_slow(client))
   if slow_clients.is_empty() { return }
   for client in slow_clients {
     invariant stays_within(old self, self, production)
+    invariant renews_no_heartbeat(old self, self, production)
 
     @drop_client(edit tx, production, client, :too_slow)
   }
@@ -271,23 +285,27 @@ pub fn Broker.drop_if_ready(edit self, edit tx: Tx, production: Str, client: Cli
 // The timer may be late, so this comes before each command too.
 fn Broker.drop_silent_clients(edit self, edit tx: Tx, production: Str, now: MonotonicTime) {
   claim stays_within(old self, self, production)
+  claim @shows.get(production) is some(show) and has_nobody_silent(show, now)
 
-  silent_clients = @shows.at(production).silent_clients(now)
-  if silent_clients.is_empty() { return }
-  for client in silent_clients {
+  while @shows.at(production).first_silent_client(now) is some(client) {
     invariant stays_within(old self, self, production)
 
-    @drop_client(edit tx, production, client, :silent)
+    @drop_client(edit tx, production, client, :silent(now))
+    @announce(edit tx, production)
   }
-
-  @announce(edit tx, production)
 }
 
-type DropReason = too_slow | silent
+type DropReason = too_slow | silent(now: MonotonicTime)
 
 // The client leaves the show now, and not when its task next runs, since that task may be stuck in
 // a write. Its backlog is discarded, because a late go is worse than none.
 fn Broker.drop_client(edit self, edit tx: Tx, production: Str, client: ClientId, why: DropReason) {
+  // Nobody is dropped as silent before their time is up, or without a heartbeat.
+  proved require if why is :silent(now) {
+    @shows.get(production) is some(show) and is_silent(show, client, now)
+  }
+
+  claim renews_no_heartbeat(old self, self, production)
   claim if role_in(old self, production, client) is not none {
     stays_within(old self, self, production)
   }
@@ -297,7 +315,12 @@ fn Broker.drop_client(edit self, edit tx: Tx, production: Str, client: ClientId,
   }
 
   @shows.at_to_edit(production).leave(client)
-  @outboxes.put(client, Outbox { text: "BYE {why.name}\n", is_last: true })
+  text = match why {
+    :too_slow => "BYE too_slow\n"
+    :silent(_) => "BYE silent\n"
+  }
+
+  @outboxes.put(client, Outbox { text, is_last: true })
   tx.wake_all(outbox_notify(client))
 }
 

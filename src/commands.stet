@@ -2,7 +2,8 @@
 import ./events { Call, Event }
 import ./sheet { Word }
 import ./show {
-  ClientId, Refusal, Show, has_nothing_due, is_cleared, is_ready, leaves_others_alone,
+  ClientId, Heartbeat, Refusal, Show, has_nobody_silent, has_nothing_due, is_cleared, is_ready,
+  leaves_others_alone,
 }
 import ./status
 
@@ -28,6 +29,8 @@ spec fn has_called_nothing(before: Show, after: Show) -> Bool {
 // Returns any events that are for this client alone.
 pub fn run(edit show: Show, client: ClientId, command: Command, now: MonotonicTime) -> List<Event>
     fails Refusal {
+  proved require has_nobody_silent(show, now)
+
   // A manager's go never overtakes a follow-on that's already due.
   proved require if command is :go(_) and show.crew.get(client) == :manager {
     has_nothing_due(show, now)
@@ -85,6 +88,15 @@ pub fn run(edit show: Show, client: ClientId, command: Command, now: MonotonicTi
       and command is :jump(scene)
       and show.sheet.scenes.any(other => other.name == scene) {
     show.standbys.is_empty()
+  }
+
+  // Only a client's own heartbeat sets its limit, and that's never refused.
+  claim every other: ClientId {
+    if other == client and command is :heartbeat(limit) {
+      succeeds and show.heartbeats.get(other) == Heartbeat { limit, last_heard: now }
+    } else {
+      show.heartbeats.get(other) == (old show).heartbeats.get(other)
+    }
   }
 
   match (show.crew[client], command) {

@@ -26,6 +26,11 @@ claim never uses Show.jump except [commands.run]
 claim never uses Show.mark_ready except [commands.run]
 claim never uses Show.withdraw_ready except [commands.run]
 
+// Nor does anything else keep a client from falling silent.
+claim never uses Show.set_heartbeat except [commands.run]
+claim never uses Show.hear_from except [broker.handle_line]
+claim never uses broker.handle_line except [talk.handle_connection]
+
 data Options is cli.Cli {
   listen: net.Address,  // where clients connect
   sheets: cli.File,     // a folder with a cue sheet, NAME.json, for each production

@@ -78,6 +78,7 @@ data Promise { limit: Int, ticks_silent: Int = 0 }
 data Model {
   plans: List<Plan>,
   pending: List<Pending> = [],
+  arrivals: List<Int> = [],  // The seats, in the order that they last joined.
   calls: Int = 0,
   now: Int = 0,
   is_connected: List<Bool> = [false, false, false, false],  // by seat
@@ -243,6 +244,8 @@ fn Model.ask(edit self, seat: Int, request: Request) {
 
 fn Model.join(edit self, seat: Int) {
   @is_connected[seat] = true
+  @arrivals.retain(other => other != seat)
+  @arrivals.push(seat)
   @ask(seat, :status)
   if seat != 0 { @tell(0, @crew_line()) }
 }
@@ -257,9 +260,10 @@ fn Model.leave(edit self, seat: Int) {
 
 fn Model.tick(edit self) {
   @now += 1
-  for seat in @promises.keys() {
-    @promises[seat].ticks_silent += 1
-    if @promises[seat].ticks_silent < @promises[seat].limit { continue }
+  for seat in copy @arrivals {
+    edit promise = @promises.get(seat) else continue
+    promise.ticks_silent += 1
+    if promise.ticks_silent < promise.limit { continue }
     @heard[seat] = "BYE silent\n"  // It isn't told of others who fall silent with it.
     @leave(seat)
   }

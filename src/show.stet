@@ -150,6 +150,12 @@ pub type Show {
     }
   }
 
+  // **Heartbeats.** One ends with its connection, and only its own client's lines change it.
+  claim every client, _ in @heartbeats { @crew.has(client) }
+  claim every method except [set_heartbeat, hear_from, leave] {
+    identical(@heartbeats, old @heartbeats)
+  }
+
 pub spec fn is_cleared(show: Show, cue: Cue) -> Bool {
   standby = show.standbys.get(cue.name) else return false
   if not identical(standby.cue, Frozen.of(cue)) { return false }
@@ -177,13 +183,15 @@ pub spec fn is_ready(show: Show, name: Word, call: Call, client: ClientId) -> Bo
   show.standbys.get(name) is some(standby) and standby.call == call and standby.ready.has(client)
 }
 
-// Everyone but this client has the same role, and is ready for the same standbys.
+// Everyone but this client has the same role and heartbeat, and is ready for the same standbys.
 pub spec fn leaves_others_alone(before: Show, after: Show, client: ClientId) -> Bool {
   every other: ClientId {
     if other != client {
-      after.crew.get(other) == before.crew.get(other) and every name: Word {
-        after.standbys.get(name)?.ready.has(other) == before.standbys.get(name)?.ready.has(other)
-      }
+      after.crew.get(other) == before.crew.get(other)
+        and after.heartbeats.get(other) == before.heartbeats.get(other)
+        and every name: Word {
+          after.standbys.get(name)?.ready.has(other) == before.standbys.get(name)?.ready.has(other)
+        }
     }
   }
 }
@@ -239,17 +247,42 @@ pub fn Show.roll_call(self) -> Event {
 
 // ## Heartbeats
 
+// The client has sent a heartbeat, and hasn't been heard from for that long.
+pub spec fn is_silent(show: Show, client: ClientId, now: MonotonicTime) -> Bool {
+  show.heartbeats.get(client) is some(heartbeat) and now >= heartbeat.last_heard + heartbeat.limit
+}
+
+pub spec fn has_nobody_silent(show: Show, now: MonotonicTime) -> Bool {
+  every client: ClientId { not is_silent(show, client, now) }
+}
+
 pub fn Show.set_heartbeat(edit self, client: ClientId, limit: Duration, now: MonotonicTime) {
+  proved require @crew.has(client), not is_silent(self, client, now)
+
   @heartbeats[client] = Heartbeat { limit, last_heard: now }
 }
 
 // Starts the client's time again, if it has a heartbeat.
 pub fn Show.hear_from(edit self, client: ClientId, now: MonotonicTime) {
+  proved require not is_silent(self, client, now)
+  claim leaves_others_alone(old self, self, client)
+  claim match (old @heartbeats).get(client) {
+    some(before) => @heartbeats.get(client) == Heartbeat { limit: before.limit, last_heard: now }
+    none => not @heartbeats.has(client)
+  }
+
   if edit @heartbeats.get(client) is some(heartbeat) { heartbeat.last_heard = now }
 }
 
-pub fn Show.silent_clients(self, now: MonotonicTime) -> List<ClientId> {
-  @heartbeats.keys().filter(client => @heartbeats[client].deadline() <= now)
+// Of the clients whose time is up, the one that joined first.
+pub fn Show.first_silent_client(self, now: MonotonicTime) -> ClientId? {
+  claim match result {
+    some(client) => is_silent(self, client, now)
+    none => has_nobody_silent(self, now)
+  }
+
+  silent_clients = @heartbeats.keys().filter(client => @heartbeats[client].deadline() <= now)
+  try silent_clients.min_by(client => Int(client))
 }
 
 // When a countdown next ends, or a heartbeat's time is up.
@@ -337,6 +370,9 @@ fn Show.warn(edit self, name: Word) {
 }
 
 pub fn Show.go(edit self, name: Word, now: MonotonicTime) fails Refusal {
+  // No cue goes on the ready of a console that has fallen silent.
+  proved require has_nobody_silent(self, now)
+
   // A cue that's cleared to go is never refused.
   claim succeeds
     == ((old @standbys).get(name) is some(standby) and is_cleared(old self, standby.cue))
@@ -621,6 +657,8 @@ pub fn Show.next_countdown(self) -> Countdown? {
 
 // Ends the next countdown, if it's due. A cue that can't go stays on standby for the manager.
 pub fn Show.end_countdown(edit self, now: MonotonicTime) {
+  proved require has_nobody_silent(self, now)
+
   // A cue goes by itself only if it was counting down, and never early. So a held one never does.
   claim every at in (old @events).size..@events.size {
     if @events[at] is :go(cue) {

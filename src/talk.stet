@@ -8,7 +8,7 @@ import server/config
 import server/listener
 import ./broker { Shared }
 import ./protocol
-import ./show { ClientId }
+import ./show { ClientId, Show }
 
 const max_line_size = 1024
 const time_to_join = 60s
@@ -49,6 +49,9 @@ pub fn handle_connection(edit connection: listener.Connection, tokens: config.To
       joined == production and member == client
     }
   }
+
+  // Its heartbeat's time only starts again when a whole line has been read.
+  claim before Show.hear_from(_, _, _) { last listener.Connection.read_line_or returned some(_) }
 
   connection.mark_idle()
 
