@@ -59,3 +59,16 @@ with running_broker(sheet):
         pass
     print(f"with signals, noticed after {time.monotonic() - pulled:.1f} s")
     assert time.monotonic() - signaled < 7.5
+
+    # With a heartbeat, it takes just that long.
+    operator = Client("scenery")
+    manager.ask("status")
+    last_line = time.monotonic()
+    operator.ask("ready 1 1\nheartbeat 1000")
+    assert operator.read() == "OK"
+    ignore_all_packets(operator.socket)
+    assert manager.read() == "BOARD 1 ready=scenery waiting="
+    assert manager.read() == "BOARD 1 ready= waiting=scenery"
+    elapsed = time.monotonic() - last_line
+    print(f"with a heartbeat, noticed after {elapsed:.3f} s")
+    assert 1 <= elapsed < 3
