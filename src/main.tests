@@ -642,6 +642,17 @@ test "a go for a follow-on that's already due finds that it has gone" {
   })
 }
 
+test "another manager's go doesn't come between follow-ons with no delay either" {
+  with_chain(0, false, () => {
+    _ = join("deputy", "manager")
+    _ = send("manager", "standby 1\nstandby 4")
+    lines = [("manager", "go 1\ngo 4"), ("deputy", "go 4")]
+    _ = simulate(only: [], () => tasks.map(lines, ((who, line)) => send(who, line)))
+    goes = receive("lx").filter_map(line => copy (try line.strip_prefix("GO ")).cut(' ').0)
+    expect goes.join(" ") is "1 2 3 4" | "4 1 2 3"
+  })
+}
+
 // ## Heartbeats
 
 // Scenery, the only operator, sends `first_lines` and is ready for cue 6. The scenario is given
