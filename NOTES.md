@@ -1,9 +1,12 @@
 # Notes
 
+## Open question
+- Should a `pause` overtake the same manager's own `go`, if that's still waiting for follow-ons? Today it doesn't, since each connection's commands are carried out and answered in order. So the follow-ons and that go come first, which behind a chain of thousands of cues can take seconds. Another manager's `pause` stops them at once.
+
 ## Rules that must always hold
 1. A cue that needs confirmation never goes, by hand or after a delay, unless each of its departments has an operator who is ready for this standby.
 2. Once I've disconnected, my ready doesn't count, even if I come back.
-3. After a jump, my department is sent exactly the settings that playing every earlier cue in order would leave.
+3. After a jump to a scene or a cue, my department is sent exactly the settings that playing every earlier cue in order would leave.
 4. Nothing that was pending before a jump goes after it, unless it gets a new standby.
 5. A cue only goes from standby, and once for each standby. A delayed cue never goes early by itself.
 6. I get the signals for my department's cues in my production, in order, and no others.
@@ -11,6 +14,8 @@
 8. My `go` never overtakes a follow-on that's already due.
 9. Once my console has been silent for its heartbeat's time, no cue goes on my ready.
 10. A console is never disconnected as silent before its time is up, or without having sent a `heartbeat`.
+11. From `PAUSED` until `RESUMED`, no cue goes in my production, by hand or after a delay, and none of that time counts toward a delay.
+12. No cue goes on a ready that was given before a pause, even one that was still on its way.
 
 ## Other rules
 - The manager may put any cue on standby, in any scene and even if it has gone before. Only `jump` makes up for skipped cues.
@@ -18,11 +23,14 @@
 - A confirmed cue requires every department in it, and one ready operator of each is enough.
 - A follow-on that lacks its confirmation when it's due is held, and waits for the manager's `go`. A late ready never starts it.
 - A cue that needs no confirmation goes even if a department is absent or isn't ready.
-- A follow-on's delay counts from when its lead really went. Countdowns carry on with no manager connected.
+- A follow-on's delay counts from when its lead really went. Countdowns carry on with no manager connected, unless the show is paused.
 - The follow-ons that one `go` leads to keep the order that the sheet's delays add up to, so one may wait for another that's running late, and isn't due until that one has had its turn. Those that are due together go in the sheet's order.
-- While a `go` waits for follow-ons, that manager is sent nothing, and then gets it all as one message. Everyone else is served as usual. If the standby that the `go` was sent for ends meanwhile, the answer is `ERR not_on_standby`, even if the cue has a new one.
+- While a `go` waits for follow-ons, that manager is sent nothing, and then gets it all as one message. Everyone else is served as usual. If the standby that the `go` was sent for ends meanwhile, the answer is `ERR not_on_standby`, even if the cue has a new one. If the show is paused meanwhile, it's `ERR paused` instead, even if the show has already been resumed.
 - A follow-on can be put on standby before its lead goes, and keeps the readiness that it gathers. `go` starts it early. Canceling it doesn't stop a later go of its lead from starting it, and a lead that goes again restarts its countdown.
-- A jump counts every cue of the earlier scenes as played, in the sheet's order and including those that need confirmation, and starts none of their follow-ons. Its settings aren't a go, and wait for no ready.
+- A jump counts every earlier cue as played, in the sheet's order and including those that need confirmation, and starts none of their follow-ons. Its settings aren't a go, and wait for no ready. The cue that it names isn't played or put on standby, so the manager calls it by hand, even if it's a follow-on.
+- A pause doesn't wait for follow-ons that are due. They freeze with 0 left, and after `resume` all follow-ons keep the order that they would have had with no pause.
+- A pause sends no `CANCEL`. Pending cues keep their order, and a held cue stays held, and still waits for `go` after `resume`. Pausing again changes nothing, so the readies that were given during a pause stand, as they do on `resume`.
+- During a pause, `standby`, `cancel`, `jump`, `ready`, `unready` and heartbeats work as usual. It lasts until any manager sends `resume`, even through a jump or with nobody connected. A restarted broker isn't paused.
 - Call numbers start at 1 after a restart, and every `ready` is a new answer.
 - Until the first jump, `status` reports only the settings that cues have changed, so a restarted broker doesn't send the stage back to its opening state.
 - A client counts as disconnected once its machine hasn't answered for 5 seconds. The first signal that it misses starts that time again, so without a heartbeat, a lost cable can take about 10 seconds to notice. Its ready stands until then. A client with no heartbeat may stay silent for as long as it likes, so a frozen program on a working machine keeps its ready.
