@@ -76,7 +76,7 @@ test "a long report doesn't get a client dropped as it joins" {
   var broker = Broker {}, tx = Tx.for_test()
   broker.shows.put("p", Show(wide_sheet(setting_count: 6000)))
   manager = broker.join(edit tx, "p", :manager)
-  broker.ask(edit tx, manager, :jump("a"))
+  broker.ask(edit tx, manager, :jump("a", none))
   latecomer = broker.join(edit tx, "p", :operator("scenery"))
   outbox = broker.take_outbox(latecomer)
   expect not outbox.is_last
@@ -88,7 +88,7 @@ test "a jump's long settings don't get an operator dropped by the next signal" {
   broker.shows.put("p", Show(wide_sheet(setting_count: 6000)))
   manager = broker.join(edit tx, "p", :manager)
   operator = broker.join(edit tx, "p", :operator("scenery"))
-  broker.ask(edit tx, manager, :jump("a"))
+  broker.ask(edit tx, manager, :jump("a", none))
   _ = broker.join(edit tx, "p", :operator("scenery"))
   outbox = broker.take_outbox(operator)
   expect not outbox.is_last
@@ -97,7 +97,7 @@ test "a jump's long settings don't get an operator dropped by the next signal" {
 
 test "no one message, however long, gets an operator dropped" {
   setting_count = each(4000, 4900, 5100, 12_000)  // from under 1 MB to over 2 MB
-  long = each(Command.jump("a"), :standby("wide"), :go("trap"), :status)
+  long = each(Command.jump("a", none), :standby("wide"), :go("trap"), :status)
   var broker = Broker {}, tx = Tx.for_test()
   broker.shows.put("p", Show(wide_sheet(setting_count)))
   manager = broker.join(edit tx, "p", :manager)

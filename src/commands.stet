@@ -2,8 +2,8 @@
 import ./events { Call, Event }
 import ./sheet { Word }
 import ./show {
-  ClientId, Heartbeat, Refusal, Show, has_nobody_silent, has_nothing_due, is_cleared, is_ready,
-  leaves_others_alone,
+  ClientId, Heartbeat, Refusal, Show, has_nobody_silent, has_nothing_due, has_place, is_cleared,
+  is_ready, leaves_others_alone,
 }
 import ./status
 
@@ -11,7 +11,7 @@ pub type Command =
   | standby(cue: Word)
   | go(cue: Word)
   | cancel(cue: Word)
-  | jump(scene: Word)
+  | jump(scene: Word, cue: Word?)
   | ready(cue: Word, call: Call)
   | unready(cue: Word)
   | status
@@ -41,7 +41,7 @@ pub fn run(edit show: Show, client: ClientId, command: Command, now: MonotonicTi
 
   // Only the manager calls cues, only an operator answers, and nobody else is told `not_allowed`.
   claim (fails :not_allowed) == match command {
-    :standby(_) | :go(_) | :cancel(_) | :jump(_) => role != :manager
+    :standby(_) | :go(_) | :cancel(_) | :jump(_, _) => role != :manager
     :ready(_, _) | :unready(_) => role is not some(:operator(_))
     :status | :heartbeat(_) => false
   }
@@ -84,9 +84,7 @@ pub fn run(edit show: Show, client: ClientId, command: Command, now: MonotonicTi
 
   // Nor can a manager's cancel or jump leave a cue pending.
   claim if role == :manager and command is :cancel(name) { not show.standbys.has(name) }
-  claim if role == :manager
-      and command is :jump(scene)
-      and show.sheet.scenes.any(other => other.name == scene) {
+  claim if role == :manager and command is :jump(scene, cue) and has_place(show.sheet, scene, cue) {
     show.standbys.is_empty()
   }
 
@@ -103,7 +101,7 @@ pub fn run(edit show: Show, client: ClientId, command: Command, now: MonotonicTi
     (:manager, :standby(cue)) => show.stand_by(cue)
     (:manager, :go(cue)) => show.go(cue, now)
     (:manager, :cancel(cue)) => show.cancel(cue)
-    (:manager, :jump(scene)) => show.jump(scene)
+    (:manager, :jump(scene, cue)) => show.jump(scene, cue)
     (:operator(_), :ready(cue, call)) => show.mark_ready(client, cue, call)
     (:operator(_), :unready(cue)) => show.withdraw_ready(client, cue)
     (_, :status) => return status.of(show, now)

@@ -15,7 +15,7 @@ pub type Event =
   | held(cue: Frozen<Cue>)                          // It was due, but lacked its confirmation.
   | readiness(cue: Frozen<Cue>, ready: List<Word>)  // Those of its departments that are ready.
   | crew(operators: Map<Word, Int>)                 // How many are connected, for each department.
-  | jump(scene: Word)
+  | jump(scene: Word, cue: Word?)
   | settings(department: Word, settings: Frozen<Settings>)  // What should be in place now.
 
 // An operator hears every jump, and their own department's cues and settings. A manager hears
@@ -26,7 +26,7 @@ pub spec fn should_hear(role: Role, event: Event) -> Bool {
     :standby(cue, _) | :go(cue) | :cancel(cue) | :follow(cue, _) | :held(cue) =>
       cue.changes.has(department)
     :settings(to, _) => to == department
-    :jump(_) => true
+    :jump(_, _) => true
     :readiness(_, _) | :crew(_) => false
   }
 }
@@ -37,7 +37,7 @@ pub fn Event.is_for(self, role: Role) -> Bool {
   match self {
     :standby(cue, _) | :go(cue) | :cancel(cue) | :follow(cue, _) | :held(cue) => role.is_in(cue)
     :readiness(_, _) | :crew(_) => role is :manager
-    :jump(_) => true
+    :jump(_, _) => true
     :settings(department, _) => role == :operator(department)
   }
 }

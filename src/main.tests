@@ -449,7 +449,7 @@ test "an operator whom the broker disconnects loses their ready too" {
 test "a line that's nearly a command does nothing" {
   with_crew(() => {
     confirm_cue_2()
-    for line in ["", "go", "go 2 later", "GO 2", "go 2,3", "cancel 2 3", "jump cave now"] {
+    for line in ["", "go", "go 2 later", "GO 2", "go 2,3", "cancel 2 3", "jump cave 7 now"] {
       expect send("manager", line) == ["ERR bad_command"]
     }
 
@@ -847,6 +847,58 @@ test "a jump that's refused cancels nothing" {
     _ = send("manager", "standby 1")
     expect send("manager", "jump interval") == ["ERR no_such_scene"]
     expect send("sound", "jump cave") == ["ERR not_allowed"]
+    expect send("manager", "go 1") == ["GO 1", "OK"]
+  })
+}
+
+test "a jump to a cue sends what the cues before it would have left, and starts nothing" {
+  with_crew(() => {
+    for (place, lights, sound, scenery) in [
+      ("storm 4", "house=off wash=lightning", "track=gale", "ship=in trap=shut"),
+      ("island 6", "house=off wash=amber", "track=surf", "ship=in trap=shut"),
+      ("storm 1", "house=full wash=off", "track=none", "ship=out trap=shut"),
+      ("storm", "house=full wash=off", "track=none", "ship=out trap=shut"),
+    ] {
+      expect send("manager", "jump {place}") == ["JUMP {place}", "OK"]
+      wait(5s)
+      expect receive("lights") == ["JUMP {place}", "SETTINGS {lights}"]
+      expect receive("sound") == ["JUMP {place}", "SETTINGS {sound}"]
+      expect receive("scenery") == ["JUMP {place}", "SETTINGS {scenery}"]
+      expect receive("manager") == []
+    }
+  })
+}
+
+test "a jump to a cue that's counting down leaves it for the manager to call" {
+  with_crew(() => {
+    _ = send("manager", "standby 3\ngo 3")
+    expect send("manager", "jump storm 4") == ["CANCEL 4", "JUMP storm 4", "OK"]
+    wait(2s)
+    expect join("spare", "sound") == ["SETTINGS track=gale", "OK"]
+    _ = receive("manager")
+    expect send("manager", "go 4") == ["ERR not_on_standby"]
+    expect send("manager", "standby 4\ngo 4") == ["STANDBY 4 3", "OK", "GO 4", "OK"]
+  })
+}
+
+test "a command that's refused is heard by nobody else, and changes nothing" {
+  with_crew(() => {
+    _ = send("manager", "standby 1")
+    _ = receive("lights")
+    for (sender, line, reason) in [
+      ("manager", "jump nowhere 4", "no_such_scene"),
+      ("manager", "jump nowhere 99", "no_such_scene"),
+      ("manager", "jump storm 5", "no_such_cue"),
+      ("manager", "jump storm 99", "no_such_cue"),
+      ("manager", "jump cave now", "no_such_cue"),
+      ("manager", "jump storm 1 2", "bad_command"),
+      ("lights", "jump storm 2", "not_allowed"),
+    ] {
+      expect send(sender, line) == ["ERR {reason}"]
+    }
+
+    for role in ["lights", "sound", "scenery", "manager"] { expect receive(role) == [] }
+
     expect send("manager", "go 1") == ["GO 1", "OK"]
   })
 }

@@ -58,6 +58,7 @@ type Request =
   | go(CueOrUnknown)
   | cancel(CueOrUnknown)
   | jump(SceneOrUnknown)
+  | jump_to_cue(SceneOrUnknown, CueOrUnknown)
   | ready(cue: CueOrUnknown, is_stale: Bool)
   | unready(CueOrUnknown)
   | status
@@ -165,13 +166,17 @@ fn Model.cancel(edit self, cue: Int) {
   @signal(cue, "CANCEL {cue}")
 }
 
-fn Model.jump(edit self, scene: Int) {
+fn Model.jump(edit self, scene: Int, target: Int? = none) {
   if scene == scene_count { fail Refused { reason: "no_such_scene" } }
+  if target is some(cue) and (cue == cue_count or cue / 2 != scene) {
+    fail Refused { reason: "no_such_cue" }
+  }
+
   while @pending.first() is some(pending) { @cancel(pending.cue) }
 
   for department in departments {
     var values = Map.of([0, 1, 2], setting => (setting, Text("off")))
-    for cue in 0..2 * scene {
+    for cue in 0..(target else (2 * scene)) {
       if @plans[cue].has(department) { values[@plans[cue].setting] = "{cue}" }
     }
 
@@ -179,7 +184,7 @@ fn Model.jump(edit self, scene: Int) {
   }
 
   for seat in 0..4 {
-    @tell(seat, "JUMP {scene}")
+    @tell(seat, if target is some(cue) { "JUMP {scene} {cue}" } else { "JUMP {scene}" })
     @tell_settings(seat)
   }
 }
@@ -228,6 +233,7 @@ fn Model.carry_out(edit self, seat: Int, request: Request) {
     }
     :cancel(cue) => @cancel(cue)
     :jump(scene) => @jump(scene)
+    :jump_to_cue(scene, cue) => @jump(scene, cue)
     :ready(cue, is_stale) => @answer(seat, cue, true, is_stale)
     :unready(cue) => @answer(seat, cue, false)
     :status => @report(seat)
@@ -288,6 +294,7 @@ fn Model.line_for(self, request: Request) -> Text {
     :go(cue) => "go {cue}"
     :cancel(cue) => "cancel {cue}"
     :jump(scene) => "jump {scene}"
+    :jump_to_cue(scene, cue) => "jump {scene} {cue}"
     :ready(cue, is_stale) => {
       call = @pending.first_where(pending => pending.cue == cue)?.call else 0
       "ready {cue} {call - Int(is_stale)}"

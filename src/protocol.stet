@@ -30,7 +30,8 @@ pub fn parse_command(line: [u8]) -> Command? {
     ["standby", cue] => :standby(try Word.of(cue))
     ["go", cue] => :go(try Word.of(cue))
     ["cancel", cue] => :cancel(try Word.of(cue))
-    ["jump", scene] => :jump(try Word.of(scene))
+    ["jump", scene] => :jump(try Word.of(scene), none)
+    ["jump", scene, cue] => :jump(try Word.of(scene), try Word.of(cue))
     ["ready", cue, call] => :ready(try Word.of(cue), Call(try call.to_int()))
     ["unready", cue] => :unready(try Word.of(cue))
     ["status"] => :status
@@ -78,7 +79,8 @@ fn event_line(event: Event, role: Role) -> Text {
       "BOARD {cue.name} ready={ready.join(",")} waiting={waiting.join(",")}"
     }
     :crew(operators) => "CREW{assignments(operators)}"
-    :jump(scene) => "JUMP {scene}"
+    :jump(scene, none) => "JUMP {scene}"
+    :jump(scene, some(cue)) => "JUMP {scene} {cue}"
     :settings(_, settings) => "SETTINGS{assignments(settings)}"
   }
 }

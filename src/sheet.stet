@@ -96,10 +96,22 @@ pub spec fn is_left_by(
   }
 }
 
-// A department's settings once every cue of the first `scene_count` scenes has been played.
-pub fn Sheet.settings_after(self, scene_count: Size, department: Word) -> Settings {
-  require scene_count <= @scenes.size, @departments.has(department)
-  claim is_left_by(result, @departments[department], cues_of(@scenes[..scene_count]), department)
+// A department's settings once every cue of the first `scene_count` scenes has been played, and
+// then the first `cue_count` cues of the next.
+pub fn Sheet.settings_after(
+  self,
+  scene_count: Size,
+  cue_count: Size,
+  department: Word,
+) -> Settings {
+  require scene_count < @scenes.size, cue_count <= @scenes[scene_count].cues.size
+  require @departments.has(department)
+  claim is_left_by(
+    result,
+    @departments[department],
+    cues_of(@scenes[..scene_count]) + @scenes[scene_count].cues[..cue_count],
+    department,
+  )
 
   opening = @departments[department]
   var settings = copy opening
@@ -116,6 +128,17 @@ pub fn Sheet.settings_after(self, scene_count: Size, department: Word) -> Settin
 
       if cue.changes.get(department) is some(changes) { apply(edit settings, changes) }
     }
+  }
+
+  for at, cue in @scenes[scene_count].cues[..cue_count] {
+    invariant is_left_by(
+      settings,
+      opening,
+      cues_of(@scenes[..scene_count]) + @scenes[scene_count].cues[..at],
+      department,
+    )
+
+    if cue.changes.get(department) is some(changes) { apply(edit settings, changes) }
   }
 
   settings

@@ -459,20 +459,32 @@ fn Show.pending(self, name: Word) -> read Standby fails Refusal {
 
 // ## Jumping
 
+// The sheet has this scene, and if a cue is named, it's in that scene.
+pub spec fn has_place(plan: Sheet, scene: Word, cue: Word?) -> Bool {
+  position = plan.scenes.find_where(other => other.name == scene) else return false
+  name = cue else return true
+  plan.scenes[position].cues.any(other => other.name == name)
+}
+
 pub spec fn is_right_before(
   plan: Sheet,
   scene: Word,
+  cue: Word?,
   department: Word,
   settings: Settings,
 ) -> Bool {
   position = plan.scenes.find_where(other => other.name == scene) else return false
   opening = plan.departments.get(department) else return false
-  sheet.is_left_by(settings, opening, sheet.cues_of(plan.scenes[..position]), department)
+  earlier_scenes = sheet.cues_of(plan.scenes[..position])
+  name = cue else return sheet.is_left_by(settings, opening, earlier_scenes, department)
+  own_scene = plan.scenes[position].cues
+  at = own_scene.find_where(other => other.name == name) else return false
+  sheet.is_left_by(settings, opening, earlier_scenes + own_scene[..at], department)
 }
 
-// Moves to just before a scene's first cue.
-pub fn Show.jump(edit self, scene: Word) fails Refusal {
-  claim succeeds == @sheet.scenes.any(other => other.name == scene)
+// Moves to just before one of a scene's cues, or if none is named, to the top of the scene.
+pub fn Show.jump(edit self, scene: Word, cue: Word? = none) fails Refusal {
+  claim succeeds == has_place(@sheet, scene, cue)
   claim if fails { identical(self, old self) }
 
   // **Pending cues.** Only a cue on standby can go, and none is left there.
@@ -482,7 +494,7 @@ pub fn Show.jump(edit self, scene: Word) fails Refusal {
   claim if succeeds {
     every name, _ in old @standbys {
       any at in (old @events).size..@events.size {
-        @events[at] is :cancel(cue) and cue.name == name
+        @events[at] is :cancel(canceled) and canceled.name == name
       }
     }
   }
@@ -497,25 +509,31 @@ pub fn Show.jump(edit self, scene: Word) fails Refusal {
   }
 
   claim every at in (old @events).size..@events.size {
-    if @events[at] is :settings(to, settings) { is_right_before(@sheet, scene, to, settings) }
+    if @events[at] is :settings(to, settings) { is_right_before(@sheet, scene, cue, to, settings) }
   }
 
   // The show keeps the same settings, for those who join later.
   claim if succeeds {
     every department, _ in @sheet.departments {
-      @settings.get(department) is some(kept) and is_right_before(@sheet, scene, department, kept)
+      @settings.get(department) is some(kept)
+        and is_right_before(@sheet, scene, cue, department, kept)
     }
   }
 
   earlier_scenes =
     @sheet.scenes.find_where(other => other.name == scene) else fail Refusal.no_such_scene
+  earlier_cues = match cue {
+    some(name) => @sheet.scenes[earlier_scenes].cues.find_where(other => other.name == name)
+      else fail Refusal.no_such_cue
+    none => 0
+  }
 
   for _, standby in @standbys { @events.push(:cancel(standby.cue)) }
 
   @standbys.clear()
-  @events.push(:jump(scene))
+  @events.push(:jump(scene, cue))
   for department, _ in @sheet.departments {
-    settings = Frozen.of(@sheet.settings_after(earlier_scenes, department))
+    settings = Frozen.of(@sheet.settings_after(earlier_scenes, earlier_cues, department))
     @settings[department] = settings
     @events.push(:settings(department, settings))
   }

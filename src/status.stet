@@ -33,11 +33,12 @@ pub fn of(show: Show, now: MonotonicTime) -> List<Event> {
   events
 }
 
-// An operator who joins after a jump is given settings, and they're right for that scene. Nothing
+// An operator who joins after a jump is given settings, and they're right for that place. Nothing
 // calls this, and it's only here to be proved.
 pub fn latecomer_gets_the_jump(
   edit show: Show,
   scene: Word,
+  cue: Word?,
   client: ClientId,
   department: Word,
   now: MonotonicTime,
@@ -45,7 +46,7 @@ pub fn latecomer_gets_the_jump(
   require not show.crew.has(client)
   claim if succeeds { result }
 
-  show.jump(scene)
+  show.jump(scene, cue)
   _ = show.take_events()
   show.join(client, :operator(department))
   report = of(show, now)
@@ -53,7 +54,7 @@ pub fn latecomer_gets_the_jump(
     any event in report { event is :settings(to, _) and to == department }
       and every event in report {
         if event is :settings(to, settings) and to == department {
-          is_right_before(show.sheet, scene, department, settings)
+          is_right_before(show.sheet, scene, cue, department, settings)
         }
       }
   )
