@@ -12,6 +12,8 @@ pub type Command =
   | go(cue: Word)
   | cancel(cue: Word)
   | jump(scene: Word, cue: Word?)
+  | pause
+  | resume
   | ready(cue: Word, call: Call)
   | unready(cue: Word)
   | status
@@ -41,7 +43,7 @@ pub fn run(edit show: Show, client: ClientId, command: Command, now: MonotonicTi
 
   // Only the manager calls cues, only an operator answers, and nobody else is told `not_allowed`.
   claim (fails :not_allowed) == match command {
-    :standby(_) | :go(_) | :cancel(_) | :jump(_, _) => role != :manager
+    :standby(_) | :go(_) | :cancel(_) | :jump(_, _) | :pause | :resume => role != :manager
     :ready(_, _) | :unready(_) => role is not some(:operator(_))
     :status | :heartbeat(_) => false
   }
@@ -102,6 +104,8 @@ pub fn run(edit show: Show, client: ClientId, command: Command, now: MonotonicTi
     (:manager, :go(cue)) => show.go(cue, now)
     (:manager, :cancel(cue)) => show.cancel(cue)
     (:manager, :jump(scene, cue)) => show.jump(scene, cue)
+    (:manager, :pause) => show.pause(now)
+    (:manager, :resume) => show.resume(now)
     (:operator(_), :ready(cue, call)) => show.mark_ready(client, cue, call)
     (:operator(_), :unready(cue)) => show.withdraw_ready(client, cue)
     (_, :status) => return status.of(show, now)

@@ -17,16 +17,18 @@ pub type Event =
   | crew(operators: Map<Word, Int>)                 // How many are connected, for each department.
   | jump(scene: Word, cue: Word?)
   | settings(department: Word, settings: Frozen<Settings>)  // What should be in place now.
+  | paused
+  | resumed
 
-// An operator hears every jump, and their own department's cues and settings. A manager hears
-// everything but settings.
+// An operator hears every jump, pause and resume, and their own department's cues and settings. A
+// manager hears everything but settings.
 pub spec fn should_hear(role: Role, event: Event) -> Bool {
   :operator(department) = role else return event is not :settings(_, _)
   match event {
     :standby(cue, _) | :go(cue) | :cancel(cue) | :follow(cue, _) | :held(cue) =>
       cue.changes.has(department)
     :settings(to, _) => to == department
-    :jump(_, _) => true
+    :jump(_, _) | :paused | :resumed => true
     :readiness(_, _) | :crew(_) => false
   }
 }
@@ -37,7 +39,7 @@ pub fn Event.is_for(self, role: Role) -> Bool {
   match self {
     :standby(cue, _) | :go(cue) | :cancel(cue) | :follow(cue, _) | :held(cue) => role.is_in(cue)
     :readiness(_, _) | :crew(_) => role is :manager
-    :jump(_, _) => true
+    :jump(_, _) | :paused | :resumed => true
     :settings(department, _) => role == :operator(department)
   }
 }

@@ -23,6 +23,8 @@ claim never uses Show.stand_by except [commands.run]
 claim never uses Show.go except [commands.run, Show.end_countdown]
 claim never uses Show.cancel except [commands.run]
 claim never uses Show.jump except [commands.run]
+claim never uses Show.pause except [commands.run]
+claim never uses Show.resume except [commands.run]
 claim never uses Show.mark_ready except [commands.run]
 claim never uses Show.withdraw_ready except [commands.run]
 

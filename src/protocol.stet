@@ -32,6 +32,8 @@ pub fn parse_command(line: [u8]) -> Command? {
     ["cancel", cue] => :cancel(try Word.of(cue))
     ["jump", scene] => :jump(try Word.of(scene), none)
     ["jump", scene, cue] => :jump(try Word.of(scene), try Word.of(cue))
+    ["pause"] => :pause
+    ["resume"] => :resume
     ["ready", cue, call] => :ready(try Word.of(cue), Call(try call.to_int()))
     ["unready", cue] => :unready(try Word.of(cue))
     ["status"] => :status
@@ -82,6 +84,8 @@ fn event_line(event: Event, role: Role) -> Text {
     :jump(scene, none) => "JUMP {scene}"
     :jump(scene, some(cue)) => "JUMP {scene} {cue}"
     :settings(_, settings) => "SETTINGS{assignments(settings)}"
+    :paused => "PAUSED"
+    :resumed => "RESUMED"
   }
 }
 

@@ -15,6 +15,8 @@ pub type Refusal =
   | not_your_cue
   | stale_call
   | not_ready
+  | paused
+  | not_paused
 
 // A sequence is all that one go of the manager's leads to, and is known by that cue's call number.
 // `offset` adds up the sheet's delays since that go. Real times can't put a sequence in order,
@@ -52,6 +54,10 @@ pub type Show {
   pub readonly settings: InPlace = Map(),
 
   pub readonly heartbeats: Map<ClientId, Heartbeat> = Map(),  // Only for those who have sent one.
+
+  // While the show is paused, its countdowns stand as they did at this time.
+  pub readonly paused_at: MonotonicTime? = none,
+
   calls_made: Int = 0,
   pub readonly events: List<Event> = [],  // What the crew has yet to be told.
 }
@@ -348,6 +354,23 @@ pub fn Standby.readiness(self, crew: Map<ClientId, Role>) -> Event {
   :readiness(@cue, @cue.changes.keys().filter(department => @has_ready(department, crew)))
 }
 
+// Adds the events that say how this standby stands at `now`.
+pub fn Standby.report(
+  self,
+  edit events: List<Event>,
+  crew: Map<ClientId, Role>,
+  now: MonotonicTime,
+) {
+  events.push(:standby(@cue, @call))
+  match @timing {
+    :on_call => {}
+    :due(due, _) => events.push(:follow(@cue, time_left(due, now)))
+    :held => events.push(:held(@cue))
+  }
+
+  events.push(@readiness(crew))
+}
+
 // ## Calling cues
 
 pub fn Show.stand_by(edit self, name: Word) fails Refusal {
@@ -391,6 +414,7 @@ pub fn Show.go(edit self, name: Word, now: MonotonicTime) fails Refusal {
 
   claim if succeeds { has_played(old @settings, @settings, @sheet.cues[name]) }
 
+  if @is_paused() { fail Refusal.paused }
   standby = @pending(name)
   if not standby.may_go(@crew) { fail Refusal.not_ready }
   cue = standby.cue
@@ -549,6 +573,8 @@ spec fn due_time(show: Show, name: Word) -> MonotonicTime? {
   }
 }
 
+fn time_left(due: MonotonicTime, now: MonotonicTime) -> Duration { max(due - now, 0ms) }
+
 // Each of the lead's followers is due after its delay, and no other countdown has started or moved.
 spec fn has_started_countdowns(before: Show, after: Show, lead: Cue, now: MonotonicTime) -> Bool {
   every follower, delay in lead.follow_ons { due_time(after, follower) == now + delay }
@@ -636,7 +662,7 @@ fn Countdown.is_ahead_of(self, other: Countdown) -> Bool {
 }
 
 // Of the countdowns whose turn it is, the one that ends first. Of two that end together, it's the
-// one that's higher on the sheet.
+// one that's higher on the sheet. None of them ends during a pause.
 pub fn Show.next_countdown(self) -> Countdown? {
   claim if result is some(next) {
     due_time(self, next.cue) == next.due and has_its_turn(self, next.cue)
@@ -648,6 +674,7 @@ pub fn Show.next_countdown(self) -> Countdown? {
     }
   }
 
+  if @is_paused() { return none }
   var firsts = Map<Call, Countdown>()  // by sequence
   for cue, standby in @standbys {
     // Each is one of its sequence's countdowns, and none that has been seen is ahead of it.
@@ -716,5 +743,37 @@ pub fn Show.end_countdown(edit self, now: MonotonicTime) {
     edit standby = @standbys[name]
     standby.timing = :held
     @events.push(:held(standby.cue))
+  }
+}
+
+// ## Pausing
+
+pub fn Show.is_paused(self) -> Bool { @paused_at is not none }
+
+pub fn Show.pause(edit self, now: MonotonicTime) {
+  if @is_paused() { return }
+  @paused_at = now
+  @events.push(:paused)
+
+  // The new call numbers rule out any ready that's still on its way.
+  for _, edit standby in @standbys {
+    @calls_made += 1
+    standby.call = Call(@calls_made)
+    standby.ready.clear()
+    standby.report(edit @events, @crew, now)
+  }
+}
+
+pub fn Show.resume(edit self, now: MonotonicTime) fails Refusal {
+  paused_at = @paused_at else fail Refusal.not_paused
+  @paused_at = none
+  @events.push(:resumed)
+  for _, edit standby in @standbys {
+    :due(due, turn) = standby.timing else continue
+
+    // One that was overdue stays overdue by as much, which keeps those of several sequences in
+    // order.
+    standby.timing = :due(now + (due - paused_at), turn)
+    @events.push(:follow(standby.cue, time_left(due, paused_at)))
   }
 }

@@ -16,18 +16,13 @@ pub fn of(show: Show, now: MonotonicTime) -> List<Event> {
     if event is :settings(to, settings) { identical(show.settings.get(to), some(settings)) }
   }
 
-  var events: List<Event> = [show.roll_call()]
+  var events = List<Event>()
+  if show.is_paused() { events.push(:paused) }
+  events.push(show.roll_call())
   for department, settings in show.settings { events.push(:settings(department, settings)) }
 
   for _, standby in show.standbys {
-    events.push(:standby(standby.cue, standby.call))
-    match standby.timing {
-      :on_call => {}
-      :due(time, _) => events.push(:follow(standby.cue, max(time - now, 0ms)))
-      :held => events.push(:held(standby.cue))
-    }
-
-    events.push(standby.readiness(show.crew))
+    standby.report(edit events, show.crew, show.paused_at else now)
   }
 
   events
