@@ -526,6 +526,9 @@ test "the longest delay that a sheet can have just waits" {
     _ = join("manager", "manager")
     expect send("manager", "standby 3\ngo 3").last() == "OK"
     wait(24h, jumps: 10)
+    expect send("manager", "pause").last() == "OK"
+    wait(24h, jumps: 10)
+    expect send("manager", "resume").last() == "OK"
     expect send("manager", "cancel 4") == ["CANCEL 4", "OK"]
   })
 }
@@ -1143,6 +1146,49 @@ test "a jump leaves another production's readiness, countdowns and settings alon
     expect send("manager", "go 2") == ["GO 4", "GO 2", "OK"]
     expect join("spare", "lights") == ["SETTINGS wash=lightning", "OK"]
     expect receive("tour-sound") == ["JUMP cave", "SETTINGS track=surf"]
+  })
+}
+
+// Returns the connection of a new manager, who has sent the lines but read nothing.
+fn start_cue_1(production: Str) -> net.Conn {
+  socket = connect()
+  token = token_for("{production}/manager")
+  _ = Net.write(socket, "join {production} manager {token}\nstandby 1\ngo 1\n")
+  socket
+}
+
+test "pauses hold up their own production's follow-ons, in order, and no other's" {
+  source = `{"departments": {"lights": {"x": "0"}}, "scenes": [{"name": "a", "cues": [`
+    + `{"name": "1", "set": {"lights": {"x": "1"}}, "starts": {"2": 300, "4": 600}},`
+    + `{"name": "2", "set": {"lights": {"x": "2"}}, "starts": {"3": 300}},`
+    + `{"name": "3", "set": {"lights": {"x": "3"}}},`
+    + `{"name": "4", "set": {"lights": {"x": "4"}}}]}]}`
+  with_sheet(source, () => {
+    _ = join("lights", "lights")
+    manager = start_cue_1("tempest")
+    tour_manager = start_cue_1("tour")
+    tasks.all(
+      () => for _ in 0..10 {
+        _ = Net.write(manager, "pause\n")
+        wait(100ms)
+        _ = Net.write(manager, "resume\n")
+        wait(70ms)
+      },
+      () => {
+        sooner = lines_within(tour_manager, 595ms)
+        expect sooner.filter(line => line.starts_with("GO ")) == ["GO 1", "GO 2"]
+        expect not sooner.has("PAUSED")
+        expect lines_within(tour_manager, 15ms) == ["GO 3", "GO 4"]
+      },
+    )
+
+    // The show runs for 70 ms after each resume, so 300 ms are up in the fifth, and 600 in the
+    // ninth.
+    signals = receive("lights").filter(line => line.cut(' ').0 is "GO" | "PAUSED" | "RESUMED")
+    stop = "PAUSED RESUMED "
+    expect signals.join(" ")
+      == "GO 1 x=1 {stop.repeat(5)}GO 2 x=2 {stop.repeat(4)}GO 3 x=3 GO 4 x=4 PAUSED RESUMED"
+    expect send("lights", "status") == ["SETTINGS x=4", "OK"]
   })
 }
 

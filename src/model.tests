@@ -59,6 +59,8 @@ type Request =
   | cancel(CueOrUnknown)
   | jump(SceneOrUnknown)
   | jump_to_cue(SceneOrUnknown, CueOrUnknown)
+  | pause
+  | resume
   | ready(cue: CueOrUnknown, is_stale: Bool)
   | unready(CueOrUnknown)
   | status
@@ -81,7 +83,8 @@ data Model {
   pending: List<Pending> = [],
   arrivals: List<Int> = [],  // The seats, in the order that they last joined.
   calls: Int = 0,
-  now: Int = 0,
+  now: Int = 0,  // It leaves out the time that the show has spent paused.
+  is_paused: Bool = false,
   is_connected: List<Bool> = [false, false, false, false],  // by seat
   heard: List<Text> = ["", "", "", ""],                     // by seat
   promises: Map<Int, Promise> = Map(),                      // by seat
@@ -189,6 +192,32 @@ fn Model.jump(edit self, scene: Int, target: Int? = none) {
   }
 }
 
+fn Model.pause(edit self) {
+  if @is_paused { return }
+  @is_paused = true
+  for edit pending in @pending {
+    @calls += 1
+    pending.call = @calls
+    pending.ready_seats = []
+  }
+
+  for seat in 0..4 {
+    @tell(seat, "PAUSED")
+    @report_pending(seat)
+  }
+}
+
+fn Model.resume(edit self) {
+  if not @is_paused { fail Refused { reason: "not_paused" } }
+  @is_paused = false
+  for seat in 0..4 { @tell(seat, "RESUMED") }
+
+  for pending in copy @pending {
+    due = pending.due else continue
+    @signal(pending.cue, "FOLLOW {pending.cue} {(due - @now) * tick_ms}")
+  }
+}
+
 fn Model.answer(edit self, seat: Int, cue: Int, is_ready: Bool, is_stale: Bool = false) {
   at = @find_or_refuse(cue)
   if not @plans[cue].has(seat_roles[seat]) { fail Refused { reason: "not_your_cue" } }
@@ -204,8 +233,13 @@ fn Model.set_ready(edit self, at: Int, seat: Int, is_ready: Bool) {
 }
 
 fn Model.report(edit self, seat: Int) {
+  if @is_paused { @tell(seat, "PAUSED") }
   if seat == 0 { @tell(0, @crew_line()) }
   @tell_settings(seat)
+  @report_pending(seat)
+}
+
+fn Model.report_pending(edit self, seat: Int) {
   for pending in copy @pending {
     cue = pending.cue
     @signal_to(seat, cue, "STANDBY {cue} {pending.call}", shows_changes: true)
@@ -228,12 +262,15 @@ fn Model.carry_out(edit self, seat: Int, request: Request) {
   match request {
     :standby(cue) => @stand_by(cue)
     :go(cue) => {
+      if @is_paused { fail Refused { reason: "paused" } }
       @run_timers()
       @go(cue)
     }
     :cancel(cue) => @cancel(cue)
     :jump(scene) => @jump(scene)
     :jump_to_cue(scene, cue) => @jump(scene, cue)
+    :pause => @pause()
+    :resume => @resume()
     :ready(cue, is_stale) => @answer(seat, cue, true, is_stale)
     :unready(cue) => @answer(seat, cue, false)
     :status => @report(seat)
@@ -265,7 +302,7 @@ fn Model.leave(edit self, seat: Int) {
 }
 
 fn Model.tick(edit self) {
-  @now += 1
+  if not @is_paused { @now += 1 }
   for seat in copy @arrivals {
     edit promise = @promises.get(seat) else continue
     promise.ticks_silent += 1
@@ -277,6 +314,7 @@ fn Model.tick(edit self) {
 
 // Ends the countdowns that are due. Followers are later on the sheet, so one pass is enough.
 fn Model.run_timers(edit self) {
+  if @is_paused { return }
   for cue in 0..cue_count {
     at = @find(cue) else continue
     if @pending[at].due != @now { continue }
@@ -295,6 +333,8 @@ fn Model.line_for(self, request: Request) -> Text {
     :cancel(cue) => "cancel {cue}"
     :jump(scene) => "jump {scene}"
     :jump_to_cue(scene, cue) => "jump {scene} {cue}"
+    :pause => "pause"
+    :resume => "resume"
     :ready(cue, is_stale) => {
       call = @pending.first_where(pending => pending.cue == cue)?.call else 0
       "ready {cue} {call - Int(is_stale)}"
@@ -314,6 +354,8 @@ type Step =
   | standby_and_go(CueNumber)
   | everyone_ready(CueNumber)
   | heartbeat(Seat, Small)
+  | pause_or_resume
+  | resume  // With more of these than pauses, a show spends most of its steps running.
   | leave(Seat)
   | reconnect(Seat)
 
@@ -351,6 +393,8 @@ fn Stage.take_step(edit self, step: Step) {
     :standby_and_go(cue) => for request in [Request.standby(cue), :go(cue)] { @ask(0, request) }
     :everyone_ready(cue) => for seat in 1..4 { @ask(seat, :ready(cue, false)) }
     :heartbeat(seat, ticks) => @ask(seat, :heartbeat(ticks))
+    :pause_or_resume => @ask(0, if @model.is_paused { :resume } else { :pause })
+    :resume => @ask(0, :resume)
     :leave(seat) => @leave(seat)
     :reconnect(seat) => {
       @leave(seat)
@@ -384,6 +428,15 @@ ManualClock is Clock {
   fn now(self) -> Moment { Moment.from_ms(@ms) }
   fn monotonic(self) -> MonotonicTime { MonotonicTime.distant_past() + Duration.from_ms(@ms) }
   fn monotonic_micros(self) -> Int { @ms * 1000 }
+}
+
+// The timers don't get to run after the last tick, so a follow-on may be left due.
+fn Stage.let_time_pass(edit self, ticks: Int, advance_clock: fn()) {
+  for _ in 0..ticks {
+    @run_timers_and_compare()
+    advance_clock()
+    @model.tick()
+  }
 }
 
 // Most steps are in the first production, so that it gets far into a show. With `next_step`, the
@@ -446,6 +499,41 @@ test "goes that come faster than the timer do what the model says" (
       stage.compare()
     }
 
+    stage.run_timers_and_compare()
+  }
+}
+
+test "a show that's paused with follow-ons pending does what the model says" (
+  plans: [Plan; 4],
+  goes: [CueNumber; 2],
+  while_paused: [Step; 2],
+  is_answered: [Bool; 4],
+  ticks: [Small; 2],
+) with Clock = ManualClock {} {
+  var stage = Stage { name: "p", model: Model { plans: copy plans[..] } }
+  with Shared = broker.new(Map.of_pairs([(Word("p"), sheet.parse(sheet_json(plans)))])) {
+    for cue in goes {
+      for step in [Step.standby(cue), :everyone_ready(cue), :standby_and_go(cue)] {
+        stage.take_step(step)
+      }
+    }
+
+    stage.let_time_pass(ticks[0], () => Clock.ms += tick_ms)
+    stage.ask(0, :pause)
+    stage.compare()
+    for step in while_paused {
+      stage.take_step(step)
+      stage.compare()
+    }
+
+    for cue in 0..cue_count {
+      if is_answered[cue] { stage.take_step(:everyone_ready(cue)) }
+    }
+
+    stage.let_time_pass(ticks[1], () => Clock.ms += tick_ms)
+    stage.run_timers_and_compare()  // If the manager has fallen silent, they join again next.
+    stage.ask(0, :resume)
+    stage.let_time_pass(6, () => Clock.ms += tick_ms)
     stage.run_timers_and_compare()
   }
 }

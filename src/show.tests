@@ -87,6 +87,64 @@ test "however late the timer is, follow-ons keep their order and their full dela
   }
 }
 
+// Calls cues 0 and 1, and returns the cues that go, each with how long the show had run by then.
+// The timer is late before each turn, and the show is then paused for that turn's `pauses`, if any.
+fn performance(plans: [Plan], pauses: [u32?]) -> List<(Text, Duration)> {
+  numbers = List.filled_by(cue_count, cue => cue)
+  var show = show_with(
+    numbers.map(
+      lead => numbers
+        .filter(cue => cue > 1 and lead_of(plans, cue) == lead)
+        .map(cue => (cue, plans[cue].delay_ms))
+    )
+  )
+
+  var now = MonotonicTime.distant_past() + 1h, running_time = 0ms, goes = List<(Text, Duration)>()
+  for cue in [Word("1"), "0"] { show.call(cue, now) }
+
+  for turn, plan in plans {
+    next = show.next_countdown() else break
+    wait = max(next.due - now, 0ms) + Int(plan.lateness_us) * 1us
+    now += wait
+    running_time += wait
+    if pauses[turn] is some(length_us) {
+      show.pause(now)
+      now += Int(length_us) * 1us
+      show.end_countdown(now)
+      expect show.next_deadline() is none
+      show.resume(now)
+    }
+
+    show.end_countdown(now)
+    for cue in show.take_goes() { goes.push((cue, running_time)) }
+  }
+
+  goes
+}
+
+test "apart from the time that they take, pauses make no difference to when follow-ons go" (
+  plans: [Plan; cue_count],
+  pauses: [u32?; cue_count],
+) {
+  unpaused = performance(plans, List.filled_by(cue_count, _ => none))
+  expect unpaused.size == cue_count
+  expect performance(plans, pauses) == unpaused
+}
+
+test "follow-ons that were overdue at a pause have 0 left, and go in the order that they fell due" {
+  var show = show_with([[(2, 200)], [(3, 100)], [], []])
+  start = Clock.monotonic()
+  for cue in [Word("0"), "1"] { show.call(cue, start) }
+
+  _ = show.take_events()
+  show.pause(start + 1s)
+  show.resume(start + 1h)
+  expect show.take_events().count(event => event is :follow(_, left) and left == 0ms) == 4
+  for _ in 0..2 { show.end_countdown(start + 1h) }
+
+  expect show.take_goes() == ["3", "2"]
+}
+
 test "a late sequence doesn't hold up the follow-on of another go" {
   var show = show_with([[(1, 100)], [(2, 5000)], [], [(4, 100)], []])
   start = Clock.monotonic()
