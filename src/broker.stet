@@ -131,20 +131,29 @@ pub fn Broker.hear_from(edit self, edit tx: Tx, production: Str, client: ClientI
   @shows.at_to_edit(production).hear_from(client, now)
 }
 
+// How a show stood when a go was read. It may change while the go waits for follow-ons.
+pub data WhenRead {
+  call: Call?,  // that of the cue's standby
+  pause_count: Int,
+}
+
 // Carries out a command. A manager's go comes after the follow-ons that are due.
 fn run_in_turn(production: Str, client: ClientId, command: Command) {
-  call = match command {
-    :go(cue) => shared_state.read(Shared, broker => broker.shows.at(production).call_of(cue))
+  when_read: WhenRead? = match command {
+    :go(cue) => shared_state.read(Shared, broker => {
+      show = broker.shows.at(production)
+      WhenRead { call: show.call_of(cue), pause_count: show.pause_count }
+    })
     else => none
   }
 
   loop {
     progress = shared_state.change(
       Shared,
-      (broker, tx) => broker.run(edit tx, production, client, command, call),
+      (broker, tx) => broker.run(edit tx, production, client, command, when_read),
     )
 
-    // As in the timer, the pause lets other clients be served between the cues of a long chain.
+    // As in the timer, the sleep lets other clients be served between the cues of a long chain.
     if progress is :done or tasks.sleep(0ms) is not :woke { return }
   }
 }
@@ -152,20 +161,30 @@ fn run_in_turn(production: Str, client: ClientId, command: Command) {
 // A go is postponed if a follow-on was due, which has gone or been held in its place.
 pub type Progress = done | postponed
 
-// For a go, `call` is that of the standby which its cue had when the go was read.
+// Only a go has `when_read`.
 pub fn Broker.run(
   edit self,
   edit tx: Tx,
   production: Str,
   client: ClientId,
   command: Command,
-  call: Call? = none,
+  when_read: WhenRead? = none,
 ) -> Progress {
   claim stays_within(old self, self, production)
   claim before commands.run(_, sender, sent, _) { sender == client and sent == command }
 
   now = Clock.monotonic()
   @drop_silent_clients(edit tx, production, now)
+
+  // A pause ends a go's wait, even if the show has already been resumed. This comes before the test
+  // for slow clients, since the manager has been sent nothing while they waited.
+  if when_read is some(then)
+      and @shows.at(production).pause_count != then.pause_count
+      and @shows.at(production).crew.get(client) == :manager {
+    @tell(edit tx, client, protocol.refusal_line(:paused))
+    return :done
+  }
+
   if command is :go(_) { @drop_slow_clients(edit tx, production) }
   edit show = @shows.at_to_edit(production)
   role = show.crew.get(client) else return :done  // It has just been dropped.
@@ -182,7 +201,7 @@ pub fn Broker.run(
     }
 
     // If the cue went meanwhile, a later follow-on may have put it on standby again.
-    if call is not none and show.call_of(cue) != call {
+    if when_read?.call is some(call) and show.call_of(cue) != call {
       @tell(edit tx, client, protocol.refusal_line(:not_on_standby))
       return :done
     }
@@ -331,7 +350,7 @@ fn Broker.drop_client(edit self, edit tx: Tx, production: Str, client: ClientId,
 pub fn run_timer(production: Str) {
   changed = show_changed.derive_from_text(production)
 
-  // The pause lets clients be served between the cues of a chain that has no delays.
+  // The sleep lets clients be served between the cues of a chain that has no delays.
   while tasks.sleep(0ms) is :woke {
     due = next_due(production)
     timeout = if due is some(time) { time - Clock.monotonic() } else { forever }

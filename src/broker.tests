@@ -185,6 +185,40 @@ test "a go doesn't make a follow-on go early or out of its turn" {
   }
 }
 
+test "a go that's waiting for follow-ons is refused by a pause, even one that has ended" {
+  is_resumed_at_once = each(true, false)
+  cue = each(Word("last"), "19", "unknown")  // Cue 19 isn't on standby until 18 goes.
+  names = List.filled_by(20, number => "{number}")
+  var starts = List<(Str, List<(Str, Duration)>)>()
+  for at, name in names {
+    starts.push((name, if names.get(at + 1) is some(next) { [(next, 0ms)] } else { [] }))
+  }
+
+  starts.push(("last", []))
+  with Shared = broker_with(starts) {
+    (manager, deputy) = (join_manager(), join_manager())
+    _ = answer_to(manager, [:standby("last"), :standby("0"), :go("0")])
+    tasks.all(
+      () => {
+        lines = answer_to(manager, [:go(cue)])
+        expect lines.starts_with("GO 1\n") and lines.ends_with("\nERR paused\n")
+        expect lines.cut_text("PAUSED\n").1 is some(later) and not later.contains("GO ")
+      },
+      () => {
+        for _ in 0..5 { _ = tasks.sleep(0ms) }
+
+        run_in_turn("p", deputy, :pause)
+        if is_resumed_at_once { run_in_turn("p", deputy, :resume) }
+      },
+    )
+
+    if not is_resumed_at_once { run_in_turn("p", deputy, :resume) }
+    goes =
+      answer_to(deputy, [:go("last")]).lines().filter_map(line => copy try line.strip_prefix("GO "))
+    expect goes == names + ["last"]
+  }
+}
+
 // ## Heartbeats
 
 // The operator is ready for the trap, and has a heartbeat of one second.

@@ -57,6 +57,7 @@ pub type Show {
 
   // While the show is paused, its countdowns stand as they did at this time.
   pub readonly paused_at: MonotonicTime? = none,
+  pub readonly pause_count: Int = 0,
 
   calls_made: Int = 0,
   pub readonly events: List<Event> = [],  // What the crew has yet to be told.
@@ -753,6 +754,7 @@ pub fn Show.is_paused(self) -> Bool { @paused_at is not none }
 pub fn Show.pause(edit self, now: MonotonicTime) {
   if @is_paused() { return }
   @paused_at = now
+  @pause_count += 1
   @events.push(:paused)
 
   // The new call numbers rule out any ready that's still on its way.
