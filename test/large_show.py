@@ -66,12 +66,14 @@ with running_broker(sheet) as server:
     heads = {department: Client(department) for department in DEPARTMENTS}
     manager = Client("manager")
 
-    with timed("jump to the last scene"):
-        manager.ask(f"jump scene-{CUES - CUES_PER_SCENE}")
-    expected = {department: played(CUES - CUES_PER_SCENE, department) for department in DEPARTMENTS}
-    for operator in operators:
-        assert operator.read().startswith("JUMP ")
-        assert assignments(operator.read().split()[1:]) == expected[operator.role]
+    last_scene = f"scene-{CUES - CUES_PER_SCENE}"
+    for place, count in [(last_scene, CUES - CUES_PER_SCENE), (f"{last_scene} {CUES - 1}", CUES - 1)]:
+        with timed(f"jump to {place}"):
+            manager.ask(f"jump {place}")
+        expected = {department: played(count, department) for department in DEPARTMENTS}
+        for operator in operators:
+            assert operator.read() == f"JUMP {place}"
+            assert assignments(operator.read().split()[1:]) == expected[operator.role]
 
     with timed("200 confirmed cues"):
         for cue in cues[:200]:
@@ -106,6 +108,10 @@ with running_broker(sheet) as server:
         for cue in cues:
             manager.ask(f"standby {cue['name']}")
     assert len(manager.ask("status")) == 1 + 2 * CUES
+    with timed("pausing with every cue on standby"):
+        lines = manager.ask("pause")
+    assert lines == ["PAUSED", *manager.ask("status")[2:]] and len(lines) == 1 + 2 * CUES
+    assert manager.ask("resume") == ["RESUMED"]
     assert len(manager.ask("jump scene-0")) == CUES + 1
 
     server.terminate()
