@@ -2,8 +2,8 @@
 import ./events { Call, Event }
 import ./sheet { Word }
 import ./show {
-  ClientId, Heartbeat, Refusal, Show, has_nobody_silent, has_nothing_due, has_place, is_cleared,
-  is_ready, leaves_others_alone,
+  ClientId, Heartbeat, Refusal, Show, has_no_earlier_ready, has_nobody_silent, has_nothing_due,
+  has_place, is_cleared, is_ready, leaves_others_alone,
 }
 import ./status
 
@@ -21,6 +21,7 @@ pub type Command =
 
 spec fn has_called_nothing(before: Show, after: Show) -> Bool {
   identical(after.settings, before.settings)
+    and after.paused_at == before.paused_at
     and every at in before.events.size..after.events.size { after.events[at] is :readiness(_, _) }
     and every name: Word {
       after.standbys.get(name)?.call == before.standbys.get(name)?.call
@@ -65,9 +66,23 @@ pub fn run(edit show: Show, client: ClientId, command: Command, now: MonotonicTi
     if show.events[at] is :go(cue) { command == :go(cue.name) }
   }
 
-  // A manager's go for a cleared cue is accepted, and so is the ready of an operator who's in it.
+  // A manager's pause always leaves the show paused, and only a manager's resume ends that.
+  claim if role == :manager and command is :pause and (old show).paused_at is none {
+    show.paused_at == now and has_no_earlier_ready(old show, show)
+  } else if role == :manager and command is :resume {
+    show.paused_at is none
+  } else {
+    show.paused_at == (old show).paused_at
+  }
+
+  claim (fails :paused)
+    == (role == :manager and command is :go(_) and (old show).paused_at is not none)
+
+  // Otherwise a manager's go for a cleared cue is accepted. So is the ready of an operator who's in
+  // the cue, even during a pause.
   claim if role == :manager
       and command is :go(name)
+      and (old show).paused_at is none
       and (old show).standbys.get(name) is some(standby) {
     succeeds == is_cleared(old show, standby.cue)
   }

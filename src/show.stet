@@ -127,9 +127,25 @@ pub type Show {
     }
   }
 
-  // **Countdowns.** Only a go starts a countdown or moves its end.
-  claim every method except [go, end_countdown, start_follow_ons, start_countdown] {
+  // **Countdowns.** Only a go starts a countdown, and only that or a resume moves its end.
+  claim every method except [go, end_countdown, start_follow_ons, start_countdown, resume] {
     every name, _ in @standbys { due_time(self, name) == due_time(old self, name) }
+  }
+
+  // **Pausing.** While the show is paused, no cue goes, and none becomes held.
+  claim every method {
+    if (old @paused_at) is not none {
+      every at in (old @events).size..@events.size { @events[at] is not :go(_) }
+        and every name, standby in @standbys {
+          if standby.timing is :held { (old @standbys).get(name)?.timing == :held }
+        }
+    }
+  }
+
+  // Nothing but a pause or a resume starts one or ends it, or tells the crew so.
+  claim every method except [pause, resume] {
+    @paused_at == old @paused_at
+      and every at in (old @events).size..@events.size { @events[at] is not :paused | :resumed }
   }
 
   // **Settings.** Only a go or a jump changes what's in place.
@@ -397,9 +413,11 @@ pub fn Show.go(edit self, name: Word, now: MonotonicTime) fails Refusal {
   // No cue goes on the ready of a console that has fallen silent.
   proved require has_nobody_silent(self, now)
 
-  // A cue that's cleared to go is never refused.
+  // A cue that's cleared to go is never refused, unless the show is paused.
   claim succeeds
-    == ((old @standbys).get(name) is some(standby) and is_cleared(old self, standby.cue))
+    == ((old @paused_at) is none
+      and (old @standbys).get(name) is some(standby)
+      and is_cleared(old self, standby.cue))
   claim if fails { identical(self, old self) }
   claim every at in (old @events).size..@events.size {
     if @events[at] is :go(cue) { cue.name == name }
@@ -648,9 +666,10 @@ spec fn has_its_turn(show: Show, name: Word) -> Bool {
   }
 }
 
-// No follow-on is waiting just for the timer: each has time left, or is behind one that has.
+// No follow-on is waiting just for the timer: each has time left, or is behind one that has, or
+// the show is paused.
 pub spec fn has_nothing_due(show: Show, now: MonotonicTime) -> Bool {
-  every name, standby in show.standbys {
+  show.paused_at is not none or every name, standby in show.standbys {
     if standby.timing is :due(due, _) { now < due or not has_its_turn(show, name) }
   }
 }
@@ -666,11 +685,11 @@ fn Countdown.is_ahead_of(self, other: Countdown) -> Bool {
 // one that's higher on the sheet. None of them ends during a pause.
 pub fn Show.next_countdown(self) -> Countdown? {
   claim if result is some(next) {
-    due_time(self, next.cue) == next.due and has_its_turn(self, next.cue)
+    @paused_at is none and due_time(self, next.cue) == next.due and has_its_turn(self, next.cue)
   }
 
   claim every name, standby in @standbys {
-    if standby.timing is :due(due, _) {
+    if @paused_at is none and standby.timing is :due(due, _) {
       result is some(next) and (next.due <= due or not has_its_turn(self, name))
     }
   }
@@ -720,9 +739,13 @@ pub fn Show.end_countdown(edit self, now: MonotonicTime) {
   }
 
   // It's never left waiting either. If a countdown whose turn it is has ended, a cue goes or is
-  // held.
+  // held, unless the show is paused.
+  claim if (old @paused_at) is not none { identical(self, old self) }
   claim every name, standby in old @standbys {
-    if standby.timing is :due(due, _) and due <= now and has_its_turn(old self, name) {
+    if (old @paused_at) is none
+        and standby.timing is :due(due, _)
+        and due <= now
+        and has_its_turn(old self, name) {
       @events.get((old @events).size) is some(:go(_) | :held(_))
     }
   }
@@ -751,7 +774,29 @@ pub fn Show.end_countdown(edit self, now: MonotonicTime) {
 
 pub fn Show.is_paused(self) -> Bool { @paused_at is not none }
 
+// Nobody is ready, and each pending cue has a call number that hadn't been given out before.
+pub spec fn has_no_earlier_ready(before: Show, after: Show) -> Bool {
+  every _, standby in after.standbys {
+    standby.ready.is_empty() and Int(standby.call) > before.calls_made
+  }
+}
+
 pub fn Show.pause(edit self, now: MonotonicTime) {
+  claim if (old @paused_at) is none {
+    @paused_at == now
+      and @events.get((old @events).size) is some(:paused)
+      and has_no_earlier_ready(old self, self)
+  } else {
+    identical(self, old self)
+  }
+
+  claim every at in (old @events).size..@events.size { @events[at] is not :resumed | :cancel(_) }
+
+  // The same cues are pending, and each still waits, counts down or is held.
+  claim every name: Word {
+    @standbys.get(name)?.timing == (old @standbys).get(name)?.timing
+  }
+
   if @is_paused() { return }
   @paused_at = now
   @pause_count += 1
@@ -766,7 +811,47 @@ pub fn Show.pause(edit self, now: MonotonicTime) {
   }
 }
 
+// A countdown has as long left `now` as it had at `paused_at`, and the same turn.
+spec fn runs_on(
+  before: Timing,
+  after: Timing,
+  paused_at: MonotonicTime,
+  now: MonotonicTime,
+) -> Bool {
+  :due(due, turn) = before else return after == before
+  after == :due(now + (due - paused_at), turn)
+}
+
 pub fn Show.resume(edit self, now: MonotonicTime) fails Refusal {
+  claim succeeds == ((old @paused_at) is not none)
+  claim if fails { identical(self, old self) }
+  claim if succeeds {
+    @paused_at is none and @events.get((old @events).size) is some(:resumed)
+  }
+
+  claim every at in (old @events).size + 1..@events.size { @events[at] is :follow(_, _) }
+
+  // Each standby keeps its call number and its readies, and none of the pause counts toward a
+  // delay.
+  claim if (old @paused_at) is some(since) {
+    every name, before in old @standbys {
+      @standbys.get(name) is some(after)
+        and after.call == before.call
+        and identical(after.ready, before.ready)
+        and runs_on(before.timing, after.timing, since, now)
+    }
+  }
+
+  // So no countdown loses or gains any time, short of the ends of the clock's range.
+  claim every name: Word {
+    if (old @paused_at) is some(since)
+        and due_time(old self, name) is some(before)
+        and due_time(self, name) is some(after)
+        and MonotonicTime.distant_past() < after < MonotonicTime.distant_future() {
+      after - now == before - since
+    }
+  }
+
   paused_at = @paused_at else fail Refusal.not_paused
   @paused_at = none
   @events.push(:resumed)

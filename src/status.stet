@@ -6,6 +6,7 @@ import ./show { ClientId, Show, is_right_before }
 // The events that would bring someone who had heard nothing up to date.
 pub fn of(show: Show, now: MonotonicTime) -> List<Event> {
   claim every event in result { event is not :go(_) }
+  claim (result.first() is some(:paused)) == (show.paused_at is not none)
 
   // They give all of the settings that the show keeps, and no others.
   claim every department, _ in show.settings {
