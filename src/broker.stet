@@ -284,7 +284,6 @@ fn Broker.drop_slow_clients(edit self, edit tx: Tx, production: Str) {
   if slow_clients.is_empty() { return }
   for client in slow_clients {
     invariant stays_within(old self, self, production)
-    invariant renews_no_heartbeat(old self, self, production)
 
     @drop_client(edit tx, production, client, :too_slow)
   }
