@@ -66,8 +66,8 @@ with running_broker(sheet) as server:
     heads = {department: Client(department) for department in DEPARTMENTS}
     manager = Client("manager")
 
-    last_scene = f"scene-{CUES - CUES_PER_SCENE}"
-    for place, count in [(last_scene, CUES - CUES_PER_SCENE), (f"{last_scene} {CUES - 1}", CUES - 1)]:
+    top, last = CUES - CUES_PER_SCENE, CUES - 1
+    for place, count in [(f"scene-{top}", top), (f"scene-{top} {last}", last)]:
         with timed(f"jump to {place}"):
             manager.ask(f"jump {place}")
         expected = {department: played(count, department) for department in DEPARTMENTS}

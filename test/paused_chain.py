@@ -14,7 +14,7 @@ sheet = {"departments": {"lights": {"wash": "on"}}, "scenes": [{"name": "a", "cu
 
 
 def goes_until(client, prefix):
-    """Reads as far as a line that starts with `prefix`, and returns the cues that went before it."""
+    """Reads up to a line that starts with `prefix`, and returns the cues that went before it."""
     names = []
     while not (line := client.read()).startswith(prefix):
         if line.startswith("GO "):
