@@ -1,7 +1,7 @@
 # Notes
 
 ## Open question
-- Should a `pause` overtake the same manager's own `go`, if that's still waiting for follow-ons? Today it doesn't, since each connection's commands are carried out and answered in order. So the follow-ons and that go come first, which behind a chain of thousands of cues can take seconds. Another manager's `pause` stops them at once.
+- Is it acceptable that a short ready, `ready CUE`, is refused after a pause, or when a cue is run again, until its operator has typed one new call number? The broker can't tell an answer to the new standby from one that was still on its way to the old, and counting that would break rules 1 and 12. So it gets `ERR stale_call`, even if the operator has seen the new standby. Cues that need no confirmation are treated the same, since the manager calls those from the board too.
 
 ## Rules that must always hold
 1. A cue that needs confirmation never goes, by hand or after a delay, unless each of its departments has an operator who is ready for this standby.
@@ -16,11 +16,15 @@
 10. A console is never disconnected as silent before its time is up, or without having sent a `heartbeat`.
 11. From `PAUSED` until `RESUMED`, no cue goes in my production, by hand or after a delay, and none of that time counts toward a delay.
 12. No cue goes on a ready that was given before a pause, even one that was still on its way.
+13. My short ready only answers for me, and for the cue that it names.
+14. A console that always sends call numbers gets exactly the answers that it got before there was a short ready.
 
 ## Other rules
 - The manager may put any cue on standby, in any scene and even if it has gone before. Only `jump` makes up for skipped cues.
 - A production may have several managers, and a department several operators. Each operator gets all of the department's signals, and can take back only their own ready.
 - A confirmed cue requires every department in it, and one ready operator of each is enough.
+- A short ready gets `stale_call` if a go, a cancel, a jump or a pause has ended an earlier call of that cue while its sender was connected. That lasts until they answer, by its number, a call of any cue that was given out after that ending. Nothing else shows that they've seen it, not even `status` or a refused ready. The other reasons for refusing come first.
+- A short ready that's typed ahead of its `STANDBY` counts if it arrives after the cue is on standby, as one with a guessed call number does.
 - A follow-on that lacks its confirmation when it's due is held, and waits for the manager's `go`. A late ready never starts it.
 - A cue that needs no confirmation goes even if a department is absent or isn't ready.
 - A follow-on's delay counts from when its lead really went. Countdowns carry on with no manager connected, unless the show is paused.
@@ -29,6 +33,7 @@
 - A follow-on can be put on standby before its lead goes, and keeps the readiness that it gathers. `go` starts it early. Canceling it doesn't stop a later go of its lead from starting it, and a lead that goes again restarts its countdown.
 - A jump counts every earlier cue as played, in the sheet's order and including those that need confirmation, and starts none of their follow-ons. Its settings aren't a go, and wait for no ready. The cue that it names isn't played or put on standby, so the manager calls it by hand, even if it's a follow-on.
 - A pause doesn't wait for follow-ons that are due. They freeze with 0 left, and after `resume` all follow-ons keep the order that they would have had with no pause.
+- A manager's `pause` doesn't overtake their own `go` that's waiting for follow-ons, since each connection's commands are carried out in order. Behind thousands of cues that can take seconds. Another manager's `pause` acts at once.
 - A pause sends no `CANCEL`. Pending cues keep their order, and a held cue stays held, and still waits for `go` after `resume`. Pausing again changes nothing, so the readies that were given during a pause stand, as they do on `resume`.
 - During a pause, `standby`, `cancel`, `jump`, `ready`, `unready` and heartbeats work as usual. It lasts until any manager sends `resume`, even through a jump or with nobody connected. A restarted broker isn't paused.
 - Call numbers start at 1 after a restart, and every `ready` is a new answer.
