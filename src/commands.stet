@@ -14,7 +14,7 @@ pub type Command =
   | jump(scene: Word, cue: Word?)
   | pause
   | resume
-  | ready(cue: Word, call: Call)
+  | ready(cue: Word, call: Call?)  // A short ready has no call number.
   | unready(cue: Word)
   | status
   | heartbeat(limit: Duration)
@@ -87,7 +87,7 @@ pub fn run(edit show: Show, client: ClientId, command: Command, now: MonotonicTi
     succeeds == is_cleared(old show, standby.cue)
   }
 
-  claim if role is some(:operator(department)) and command is :ready(name, call) {
+  claim if role is some(:operator(department)) and command is :ready(name, some(call)) {
     succeeds
       == ((old show).standbys.get(name) is some(standby)
         and standby.call == call

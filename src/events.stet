@@ -3,8 +3,9 @@ import ./sheet { Cue, Settings, Word }
 
 pub type Role = manager | operator(department: Word)
 
-// Each standby gets a new call number, which a ready has to repeat. So a ready that's still on its
-// way when a standby is withdrawn can't count for the next one.
+// Each standby gets a new call number, which a ready has to repeat if it could be taken for an
+// earlier one. So a ready that's still on its way when a standby is withdrawn can't count for the
+// next one.
 pub type Call = distinct Int
 
 pub type Event =

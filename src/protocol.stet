@@ -34,6 +34,7 @@ pub fn parse_command(line: [u8]) -> Command? {
     ["jump", scene, cue] => :jump(try Word.of(scene), try Word.of(cue))
     ["pause"] => :pause
     ["resume"] => :resume
+    ["ready", cue] => :ready(try Word.of(cue), none)
     ["ready", cue, call] => :ready(try Word.of(cue), Call(try call.to_int()))
     ["unready", cue] => :unready(try Word.of(cue))
     ["status"] => :status

@@ -41,6 +41,18 @@ pub data Heartbeat { limit: Duration, last_heard: MonotonicTime }
 
 fn Heartbeat.deadline(self) -> MonotonicTime { @last_heard + @limit }
 
+// A call ends with a go, a cancel, a jump or a pause. These endings are numbered from 1, in the
+// order that the crew is told of them.
+data Endings {
+  count: Int = 0,
+  latest: List<Int>,  // By place on the sheet, since each change copies it. It's 0 for none.
+}
+
+fn Endings.record(edit self, position: Int) {
+  @count += 1
+  @latest[position] = @count
+}
+
 // Settings, by department.
 pub type InPlace = Map<Word, Frozen<Settings>>
 
@@ -60,6 +72,11 @@ pub type Show {
   pub readonly pause_count: Int = 0,
 
   calls_made: Int = 0,
+  endings: Endings,
+
+  // How many of the endings each client is sure to be past. They may not have seen the others yet.
+  endings_passed: Map<ClientId, Int> = Map(),
+
   pub readonly events: List<Event> = [],  // What the crew has yet to be told.
 }
   // A pending cue is the sheet's own, so it can't lose a department or its need for confirmation.
@@ -223,7 +240,8 @@ pub fn Show.new(take sheet: Sheet) -> Show {
   claim identical(result.sheet, Frozen.of(sheet))
   claim result.standbys.is_empty() and result.settings.is_empty() and result.events.is_empty()
 
-  Show { sheet: Frozen.of(sheet) }
+  endings = Endings { latest: List.filled(sheet.cues.size, 0) }
+  Show { sheet: Frozen.of(sheet), endings }
 }
 
 pub fn Show.take_events(edit self) -> List<Event> {
@@ -244,6 +262,7 @@ pub fn Show.join(edit self, client: ClientId, role: Role) fails Refusal {
   }
 
   @crew[client] = role
+  @endings_passed[client] = @endings.count
   if role is :operator(_) { @events.push(@roll_call()) }
 }
 
@@ -256,6 +275,7 @@ pub fn Show.leave(edit self, client: ClientId) {
   }
 
   @heartbeats.swap_remove(client)
+  @endings_passed.swap_remove(client)
   if @crew.swap_remove(client) is some(:operator(_)) { @events.push(@roll_call()) }
 }
 
@@ -317,18 +337,28 @@ pub fn Show.next_deadline(self) -> MonotonicTime? {
 
 // ## Readiness
 
-pub fn Show.mark_ready(edit self, client: ClientId, name: Word, call: Call) fails Refusal {
-  // Only this client becomes ready, and only for the call that it names.
+pub fn Show.mark_ready(edit self, client: ClientId, name: Word, call: Call?) fails Refusal {
+  // Only this client becomes ready, and only for the cue and any call that it names.
   claim every other_name, standby in @standbys {
     every other in standby.ready {
       is_ready(old self, other_name, standby.call, other)
-        or (other == client and other_name == name and standby.call == call)
+        or (other == client and other_name == name and (call is none or call == standby.call))
     }
   }
 
-  claim if succeeds { is_ready(self, name, call, client) }
+  claim if succeeds {
+    @standbys.get(name) is some(standby) and is_ready(self, name, call else standby.call, client)
+  }
 
-  if @pending_for(client, name).call != call { fail Refusal.stale_call }
+  current = @pending_for(client, name).call
+  is_stale = match call {
+    some(named) => named != current
+
+    // It may have been sent before that ending, and been on its way ever since.
+    none => @endings.latest[@sheet.position_of(name)] > @endings_passed[client]
+  }
+
+  if is_stale { fail Refusal.stale_call }
   edit standby = @standbys[name]
   if standby.ready.add(client) { @events.push(standby.readiness(@crew)) }
 }
@@ -439,6 +469,7 @@ pub fn Show.go(edit self, name: Word, now: MonotonicTime) fails Refusal {
   cue = standby.cue
   turn = standby.turn_at(now)
   @standbys.retain((other, _) => other != name)
+  @endings.record(@sheet.position_of(name))
   @events.push(:go(cue))
   put_in_place(edit @settings, cue)
   @start_follow_ons(cue, turn, now)
@@ -490,6 +521,7 @@ pub fn Show.cancel(edit self, name: Word) fails Refusal {
 
   cue = @pending(name).cue
   @standbys.retain((other, _) => other != name)
+  @endings.record(@sheet.position_of(name))
   @events.push(:cancel(cue))
 }
 
@@ -571,7 +603,10 @@ pub fn Show.jump(edit self, scene: Word, cue: Word? = none) fails Refusal {
     none => 0
   }
 
-  for _, standby in @standbys { @events.push(:cancel(standby.cue)) }
+  for name, standby in @standbys {
+    @endings.record(@sheet.position_of(name))
+    @events.push(:cancel(standby.cue))
+  }
 
   @standbys.clear()
   @events.push(:jump(scene, cue))
@@ -802,7 +837,9 @@ pub fn Show.pause(edit self, now: MonotonicTime) {
   @pause_count += 1
   @events.push(:paused)
 
-  // The new call numbers rule out any ready that's still on its way.
+  // The endings and the new call numbers rule out any ready that's still on its way.
+  for name, _ in @standbys { @endings.record(@sheet.position_of(name)) }
+
   for _, edit standby in @standbys {
     @calls_made += 1
     standby.call = Call(@calls_made)
