@@ -636,6 +636,41 @@ test "a short ready is accepted from anyone who can't have seen an earlier call 
   })
 }
 
+test "after one new call number, an operator's short readies count again" {
+  change = each("pause\nresume", "jump storm\nstandby 2\nstandby 6")
+  with_crew(() => {
+    _ = join("spare", "scenery")
+    _ = send("manager", "standby 2\nstandby 6\n{change}")
+    expect send("scenery", "ready 2 3").last() == "OK"
+    expect send("scenery", "unready 2\nready 2\nready 6") == ["OK", "OK", "OK"]
+    expect send("spare", "ready 6").last() == "ERR stale_call"
+    expect send("manager", "go 6").last_items(2) == ["GO 6", "OK"]
+  })
+}
+
+test "a ready that may be as old as the short one behind it doesn't make that count" {
+  (line, answer) = each(
+    ("ready 2 2", "OK"),  // Call 2 was given out before the cancel.
+    ("ready 7", "OK"),
+    ("ready 6 1", "ERR stale_call"),
+    ("ready 6 3", "ERR stale_call"),
+    ("ready 6 99", "ERR stale_call"),
+  )
+  with_crew(() => {
+    _ = send("manager", "standby 6\nstandby 2\ncancel 6\nstandby 7\nstandby 6")
+    expect send("scenery", "{line}\nready 6").last_items(2) == [answer, "ERR stale_call"]
+    expect send("manager", "go 6").last() == "ERR not_ready"
+  })
+}
+
+test "answering an older call doesn't undo a newer one" {
+  with_crew(() => {
+    _ = send("manager", "standby 2\nstandby 6\ncancel 6\nstandby 6")
+    _ = receive("scenery")
+    expect send("scenery", "ready 6 3\nready 2 1\nready 6") == ["OK", "OK", "OK"]
+  })
+}
+
 // ## Cues that follow others
 
 // The time until the manager hears `signal`, which includes the test's own wait for more to arrive.

@@ -32,6 +32,7 @@ pub type Timing =
 pub data Standby {
   cue: Frozen<Cue>,
   call: Call,
+  endings_before: Int,           // How many calls had ended when this one was given out.
   ready: Set<ClientId> = Set(),  // The operators who have answered this call.
   timing: Timing = :on_call,
 }
@@ -360,6 +361,12 @@ pub fn Show.mark_ready(edit self, client: ClientId, name: Word, call: Call?) fai
 
   if is_stale { fail Refusal.stale_call }
   edit standby = @standbys[name]
+
+  // Signals arrive in order, so whoever has read this number has been told of the earlier endings.
+  if call is not none {
+    @endings_passed[client] = max(@endings_passed[client], standby.endings_before)
+  }
+
   if standby.ready.add(client) { @events.push(standby.readiness(@crew)) }
 }
 
@@ -435,7 +442,7 @@ fn Show.warn(edit self, name: Word) {
   cue = @sheet.cues[name]
   @calls_made += 1
   call = Call(@calls_made)
-  @standbys[name] = Standby { cue, call }
+  @standbys[name] = Standby { cue, call, endings_before: @endings.count }
   @events.push(:standby(cue, call))
 }
 
@@ -843,6 +850,7 @@ pub fn Show.pause(edit self, now: MonotonicTime) {
   for _, edit standby in @standbys {
     @calls_made += 1
     standby.call = Call(@calls_made)
+    standby.endings_before = @endings.count
     standby.ready.clear()
     standby.report(edit @events, @crew, now)
   }
