@@ -62,6 +62,7 @@ type Request =
   | pause
   | resume
   | ready(cue: CueOrUnknown, is_stale: Bool)
+  | short_ready(CueOrUnknown)
   | unready(CueOrUnknown)
   | status
   | heartbeat(ticks: Small)
@@ -78,6 +79,8 @@ data Pending {
 
 data Promise { limit: Int, ticks_silent: Int = 0 }
 
+type News = called(call: Int) | ended(cue: Int)
+
 data Model {
   plans: List<Plan>,
   pending: List<Pending> = [],
@@ -89,6 +92,13 @@ data Model {
   heard: List<Text> = ["", "", "", ""],                     // by seat
   promises: Map<Int, Promise> = Map(),                      // by seat
   in_place: Map<Text, Map<Int, Text>> = Map(),              // by department, and then by setting
+
+  // By seat, what has happened since it joined, and after the newest call number that it has typed.
+  maybe_unseen: List<List<News>> = [[], [], [], []],
+}
+
+fn Model.record(edit self, news: News) {
+  for edit list in @maybe_unseen { list.push(news) }
 }
 
 fn Model.tell(edit self, seat: Int, line: Str) {
@@ -138,6 +148,7 @@ fn Model.stand_by(edit self, cue: Int) {
   if @find(cue) is not none { fail Refused { reason: "already_on_standby" } }
   @calls += 1
   @pending.push(Pending { cue, call: @calls })
+  @record(:called(@calls))
   @signal(cue, "STANDBY {cue} {@calls}", shows_changes: true)
 }
 
@@ -150,6 +161,7 @@ fn Model.go(edit self, cue: Int) {
   }
 
   _ = @pending.remove(at)
+  @record(:ended(cue))
   @signal(cue, "GO {cue}", shows_changes: true)
   for department in departments {
     if plan.has(department) {
@@ -166,6 +178,7 @@ fn Model.go(edit self, cue: Int) {
 
 fn Model.cancel(edit self, cue: Int) {
   _ = @pending.remove(@find_or_refuse(cue))
+  @record(:ended(cue))
   @signal(cue, "CANCEL {cue}")
 }
 
@@ -195,10 +208,13 @@ fn Model.jump(edit self, scene: Int, target: Int? = none) {
 fn Model.pause(edit self) {
   if @is_paused { return }
   @is_paused = true
-  for edit pending in @pending {
+  for pending in copy @pending { @record(:ended(pending.cue)) }
+
+  for at in 0..@pending.size {
     @calls += 1
-    pending.call = @calls
-    pending.ready_seats = []
+    @pending[at].call = @calls
+    @pending[at].ready_seats = []
+    @record(:called(@calls))
   }
 
   for seat in 0..4 {
@@ -254,7 +270,7 @@ fn Model.report_pending(edit self, seat: Int) {
 }
 
 fn Model.carry_out(edit self, seat: Int, request: Request) {
-  is_for_operators = request is :ready(_, _) | :unready(_)
+  is_for_operators = request is :ready(_, _) | :short_ready(_) | :unready(_)
   if request is not :status | :heartbeat(_) and is_for_operators == (seat == 0) {
     fail Refused { reason: "not_allowed" }
   }
@@ -271,7 +287,14 @@ fn Model.carry_out(edit self, seat: Int, request: Request) {
     :jump_to_cue(scene, cue) => @jump(scene, cue)
     :pause => @pause()
     :resume => @resume()
-    :ready(cue, is_stale) => @answer(seat, cue, true, is_stale)
+    :ready(cue, is_stale) => {
+      @answer(seat, cue, true, is_stale)
+      call = @pending[@find_or_refuse(cue)].call
+      if @maybe_unseen[seat].find(:called(call)) is some(at) {
+        @maybe_unseen[seat].remove_range(0, at + 1)
+      }
+    }
+    :short_ready(cue) => @answer(seat, cue, true, @maybe_unseen[seat].has(:ended(cue)))
     :unready(cue) => @answer(seat, cue, false)
     :status => @report(seat)
     :heartbeat(0) => fail Refused { reason: "bad_command" }
@@ -287,6 +310,7 @@ fn Model.ask(edit self, seat: Int, request: Request) {
 
 fn Model.join(edit self, seat: Int) {
   @is_connected[seat] = true
+  @maybe_unseen[seat] = []
   @arrivals.retain(other => other != seat)
   @arrivals.push(seat)
   @ask(seat, :status)
@@ -339,6 +363,7 @@ fn Model.line_for(self, request: Request) -> Text {
       call = @pending.first_where(pending => pending.cue == cue)?.call else 0
       "ready {cue} {call - Int(is_stale)}"
     }
+    :short_ready(cue) => "ready {cue}"
     :unready(cue) => "unready {cue}"
     :status => "status"
     :heartbeat(ticks) => "heartbeat {ticks * tick_ms}"
@@ -353,6 +378,7 @@ type Step =
   | standby(CueNumber)
   | standby_and_go(CueNumber)
   | everyone_ready(CueNumber)
+  | everyone_short_ready(CueNumber)
   | heartbeat(Seat, Small)
   | pause_or_resume
   | resume  // With more of these than pauses, a show spends most of its steps running.
@@ -392,6 +418,7 @@ fn Stage.take_step(edit self, step: Step) {
     :standby(cue) => @ask(0, :standby(cue))
     :standby_and_go(cue) => for request in [Request.standby(cue), :go(cue)] { @ask(0, request) }
     :everyone_ready(cue) => for seat in 1..4 { @ask(seat, :ready(cue, false)) }
+    :everyone_short_ready(cue) => for seat in 1..4 { @ask(seat, :short_ready(cue)) }
     :heartbeat(seat, ticks) => @ask(seat, :heartbeat(ticks))
     :pause_or_resume => @ask(0, if @model.is_paused { :resume } else { :pause })
     :resume => @ask(0, :resume)
@@ -535,5 +562,68 @@ test "a show that's paused with follow-ons pending does what the model says" (
     stage.ask(0, :resume)
     stage.let_time_pass(6, () => Clock.ms += tick_ms)
     stage.run_timers_and_compare()
+  }
+}
+
+// ## Readies that are slow to arrive
+
+type SlowStep =
+  | call(CueNumber)  // It's canceled first, if it's on standby.
+  | go(CueNumber)
+  | jump
+  | pause_and_resume
+  | send(cue: CueNumber, is_short: Bool)
+  | arrive
+
+// A line that's on its way, and the call that its operator was looking at.
+data Answer { request: Request, line: Text, call: Int }
+
+fn Stage.deliver(edit self, seat: Int, answer: Answer) {
+  is_current = @model.pending.any(pending => pending.call == answer.call)
+  broker.handle_line(@name, @clients[seat], answer.line)
+
+  match answer.request {
+    :ready(cue, _) => @model.ask(seat, :ready(cue, not is_current))
+    else => @model.ask(seat, answer.request)
+  }
+
+  // This would show a mistake in the rule for short readies, which the model and the broker share.
+  expect is_current or not @model.heard[seat].ends_with("OK\n")
+  @compare()
+}
+
+test "however slow a ready is, it only counts for the call that its operator was looking at" (
+  plans: [Plan; 4],
+  steps: List<SlowStep>,
+) with Clock = ManualClock {} {
+  seat = 1
+  for_everyone = plans.map(plan => Plan { ..plan, involves: :both, confirm: false })
+  var stage = Stage { name: "p", model: Model { plans: for_everyone } }
+  var on_the_way = Deque<Answer>()
+  with Shared = broker.new(Map.of_pairs([(Word("p"), sheet.parse(sheet_json(for_everyone)))])) {
+    stage.join(seat)
+    for cue in 0..cue_count { stage.ask(0, :standby(cue)) }
+
+    for step in steps {
+      match step {
+        :call(cue) => for request in [Request.cancel(cue), :standby(cue)] { stage.ask(0, request) }
+        :go(cue) => for request in [Request.go(cue), :standby(cue)] { stage.ask(0, request) }
+        :jump => {
+          stage.ask(0, :jump(0))
+          for cue in 0..cue_count { stage.ask(0, :standby(cue)) }
+        }
+        :pause_and_resume => for request in [Request.pause, :resume] { stage.ask(0, request) }
+        :send(cue, is_short) => {
+          call = stage.model.pending.first_where(pending => pending.cue == cue)?.call else continue
+          request: Request = if is_short { :short_ready(cue) } else { :ready(cue, false) }
+          on_the_way.push_back(Answer { request, line: stage.model.line_for(request), call })
+        }
+        :arrive => if on_the_way.pop_front() is some(answer) { stage.deliver(seat, answer) }
+      }
+
+      stage.compare()
+    }
+
+    while on_the_way.pop_front() is some(answer) { stage.deliver(seat, answer) }
   }
 }
