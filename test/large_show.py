@@ -112,6 +112,25 @@ with running_broker(sheet) as server:
         lines = manager.ask("pause")
     assert lines == ["PAUSED", *manager.ask("status")[2:]] and len(lines) == 1 + 2 * CUES
     assert manager.ask("resume") == ["RESUMED"]
+
+    # The latecomer joined after that pause, but not after the next.
+    latecomer = Client(DEPARTMENTS[0])
+    own = [cue["name"] for cue in cues if latecomer.role in cue["set"]]
+    with timed(f"{len(own)} short readies"):
+        for name in own:
+            assert latecomer.ask(f"ready {name}") == []
+    assert manager.ask("pause").index("PAUSED") == 1 + len(own)  # after CREW, and each BOARD
+    assert latecomer.read() == "PAUSED"
+    calls = dict(latecomer.read().split()[1:3] for _ in own)
+    latecomer.send(f"ready {own[-1]}")
+    assert latecomer.read() == "ERR stale_call"
+    latecomer.ask(f"ready {own[0]} {calls[own[0]]}")
+    latecomer.ask(f"ready {own[-1]}")
+    latecomer.lines.close()
+    latecomer.socket.close()
+    while manager.read() != nobody:
+        pass
+
     assert len(manager.ask("jump scene-0")) == CUES + 1
 
     server.terminate()
