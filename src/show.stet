@@ -46,12 +46,15 @@ fn Heartbeat.deadline(self) -> MonotonicTime { @last_heard + @limit }
 // order that the crew is told of them.
 data Endings {
   count: Int = 0,
-  latest: List<Int>,  // By place on the sheet, since each change copies it. It's 0 for none.
+
+  // Each cue's latest, or 0, by its place on the sheet. It's frozen so only an ending copies it.
+  latest: Frozen<List<Int>>,
 }
 
 fn Endings.record(edit self, position: Int) {
   @count += 1
-  @latest[position] = @count
+  number = @count
+  @latest.edit_value(latest => latest[position] = number)
 }
 
 // Settings, by department.
@@ -241,7 +244,7 @@ pub fn Show.new(take sheet: Sheet) -> Show {
   claim identical(result.sheet, Frozen.of(sheet))
   claim result.standbys.is_empty() and result.settings.is_empty() and result.events.is_empty()
 
-  endings = Endings { latest: List.filled(sheet.cues.size, 0) }
+  endings = Endings { latest: Frozen.of(List.filled(sheet.cues.size, 0)) }
   Show { sheet: Frozen.of(sheet), endings }
 }
 
