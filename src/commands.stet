@@ -3,7 +3,7 @@ import ./events { Call, Event }
 import ./sheet { Word }
 import ./show {
   ClientId, Heartbeat, Refusal, Show, has_no_earlier_ready, has_nobody_silent, has_nothing_due,
-  has_place, is_cleared, is_ready, leaves_others_alone,
+  has_place, is_cleared, is_ready, leaves_others_alone, may_mean_ended_call,
 }
 import ./status
 
@@ -92,6 +92,21 @@ pub fn run(edit show: Show, client: ClientId, command: Command, now: MonotonicTi
       == ((old show).standbys.get(name) is some(standby)
         and standby.call == call
         and standby.cue.changes.has(department))
+  }
+
+  // So is their short ready, unless it could be for a call that has ended.
+  claim if role is some(:operator(department)) and command is :ready(name, none) {
+    succeeds
+      == ((old show).standbys.get(name) is some(standby)
+        and standby.cue.changes.has(department)
+        and not may_mean_ended_call(old show, client, name))
+  }
+
+  // Either form makes its sender ready for the cue that it names, and changes no other answer.
+  claim if succeeds and command is :ready(name, _) {
+    show.standbys.get(name) is some(standby) and standby.ready.has(client) and every other: Word {
+      other == name or identical(show.standbys.get(other), (old show).standbys.get(other))
+    }
   }
 
   // An unready can't be refused or ignored while its sender stays ready.

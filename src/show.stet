@@ -57,6 +57,33 @@ fn Endings.record(edit self, position: Int) {
   @latest.edit_value(latest => latest[position] = number)
 }
 
+// Ends the call of each of these standbys.
+fn Endings.record_all(edit self, plan: Sheet, standbys: Map<Word, Standby>) {
+  proved require @latest.size == plan.cues.size
+  claim @latest.size == plan.cues.size and old @count <= @count
+  claim every at, ending in @latest {
+    if standbys.has(plan.cues.entry_list()[at].key) {
+      old @count < ending <= @count
+    } else {
+      ending == (old @latest)[at]
+    }
+  }
+
+  for name, _ in standbys {
+    invariant @latest.size == plan.cues.size and old @count <= @count
+    invariant every at, ending in @latest {
+      if standbys.has(plan.cues.entry_list()[at].key)
+          and not _rest.has(plan.cues.entry_list()[at].key) {
+        old @count < ending <= @count
+      } else {
+        ending == (old @latest)[at]
+      }
+    }
+
+    @record(plan.position_of(name))
+  }
+}
+
 // Settings, by department.
 pub type InPlace = Map<Word, Frozen<Settings>>
 
@@ -194,6 +221,43 @@ pub type Show {
     }
   }
 
+  // **Short readies.** Every cue and every client has a place in the count of endings.
+  claim @endings.latest.size == @sheet.cues.size
+  claim every ending in @endings.latest { ending <= @endings.count }
+  claim every client, _ in @crew { @endings_passed.has(client) }
+  claim every _, passed in @endings_passed { passed <= @endings.count }
+  claim every name, standby in @standbys {
+    latest_ending(self, name) <= standby.endings_before <= @endings.count
+  }
+
+  // However a call ends, everyone who's connected may still be answering it, and no number that
+  // they could have read by then shows otherwise.
+  claim every method {
+    every name, standby in old @standbys {
+      has_call(self, name, standby.call)
+        or every client, _ in @crew { needs_newer_call(self, client, name, old @calls_made) }
+    }
+  }
+
+  // That lasts until they leave, or answer with a newer number.
+  claim every method except [mark_ready] {
+    every client, _ in @crew { still_needs_newer_calls(old self, self, client, none) }
+  }
+
+  // Nothing else stands in the way of a short ready.
+  claim every method {
+    every client, _ in @crew {
+      every name: Word {
+        if may_mean_ended_call(self, client, name) {
+          (old @crew).has(client)
+            and (may_mean_ended_call(old self, client, name)
+              or ((old @standbys).get(name) is some(standby)
+                and not has_call(self, name, standby.call)))
+        }
+      }
+    }
+  }
+
   // **Heartbeats.** One ends with its connection, and only its own client's lines change it.
   claim every client, _ in @heartbeats { @crew.has(client) }
   claim every method except [set_heartbeat, hear_from, leave] {
@@ -225,6 +289,39 @@ spec fn has_call(show: Show, name: Word, call: Call) -> Bool {
 
 pub spec fn is_ready(show: Show, name: Word, call: Call, client: ClientId) -> Bool {
   show.standbys.get(name) is some(standby) and standby.call == call and standby.ready.has(client)
+}
+
+spec fn latest_ending(show: Show, name: Word) -> Int {
+  position = show.sheet.cues.position(name) else return 0
+  show.endings.latest.get(position) else 0
+}
+
+// A short ready from this client could be for a call of this cue that has ended.
+pub spec fn may_mean_ended_call(show: Show, client: ClientId, name: Word) -> Bool {
+  show.sheet.cues.has(name)
+    and show.endings_passed.get(client) is some(passed)
+    and passed < latest_ending(show, name)
+}
+
+// So it could, and still would after the client had answered any call up to `last_call`.
+spec fn needs_newer_call(show: Show, client: ClientId, name: Word, last_call: Int) -> Bool {
+  may_mean_ended_call(show, client, name)
+    and last_call <= show.calls_made
+    and every _, standby in show.standbys {
+      if Int(standby.call) <= last_call { standby.endings_before < latest_ending(show, name) }
+    }
+}
+
+// The client needs each newer call that they did before, unless `typed` is one.
+spec fn still_needs_newer_calls(before: Show, after: Show, client: ClientId, typed: Call?) -> Bool {
+  every name: Word {
+    every last_call: Int {
+      if before.crew.has(client) and needs_newer_call(before, client, name, last_call) {
+        needs_newer_call(after, client, name, last_call)
+          or (typed is some(call) and Int(call) > last_call)
+      }
+    }
+  }
 }
 
 // Everyone but this client has the same role and heartbeat, and is ready for the same standbys.
@@ -352,6 +449,13 @@ pub fn Show.mark_ready(edit self, client: ClientId, name: Word, call: Call?) fai
 
   claim if succeeds {
     @standbys.get(name) is some(standby) and is_ready(self, name, call else standby.call, client)
+  }
+
+  // A short ready never counts if it could be for a call that has ended.
+  claim if call is none and may_mean_ended_call(old self, client, name) { fails }
+  claim if succeeds { not may_mean_ended_call(self, client, name) }
+  claim every other, _ in @crew {
+    still_needs_newer_calls(old self, self, other, if other == client { call } else { none })
   }
 
   current = @pending_for(client, name).call
@@ -613,11 +717,9 @@ pub fn Show.jump(edit self, scene: Word, cue: Word? = none) fails Refusal {
     none => 0
   }
 
-  for name, standby in @standbys {
-    @endings.record(@sheet.position_of(name))
-    @events.push(:cancel(standby.cue))
-  }
+  for _, standby in @standbys { @events.push(:cancel(standby.cue)) }
 
+  @endings.record_all(@sheet, @standbys)
   @standbys.clear()
   @events.push(:jump(scene, cue))
   for department, _ in @sheet.departments {
@@ -808,6 +910,7 @@ pub fn Show.end_countdown(edit self, now: MonotonicTime) {
 
   Countdown { cue: name, due, .. } = @next_countdown() else return
   if now < due { return }
+  prove has_its_turn(self, name)
   @go(name, now) catch _ {
     edit standby = @standbys[name]
     standby.timing = :held
@@ -848,9 +951,18 @@ pub fn Show.pause(edit self, now: MonotonicTime) {
   @events.push(:paused)
 
   // The endings and the new call numbers rule out any ready that's still on its way.
-  for name, _ in @standbys { @endings.record(@sheet.position_of(name)) }
+  @endings.record_all(@sheet, @standbys)
+  prove every name, _ in @standbys {
+    old @endings.count < latest_ending(self, name) <= @endings.count
+  }
 
   for _, edit standby in @standbys {
+    invariant old @calls_made <= @calls_made
+    invariant every name, other in @standbys {
+      _rest.has(name)
+        or (other.endings_before == @endings.count and Int(other.call) > old @calls_made)
+    }
+
     @calls_made += 1
     standby.call = Call(@calls_made)
     standby.endings_before = @endings.count
