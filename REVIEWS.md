@@ -44,3 +44,38 @@ These gaps, which the owner has already settled, are as described: a ready that'
 - Delays from 0.0001 ms to 292 years, and out of range. Ten pauses moved a 1,500 ms delay by under 1 ms.
 - Tokens that are empty, repeated or for an unknown role. A `PRODUCTION/ROLE` of 401 bytes in a `name:token` pair stops the broker from starting, since 255 is the limit there.
 - 5,000 commands in one burst, and a flood of `status`, kept no heartbeat from being heard. When one cue started 499 others with the same delay, the last was 0.04 seconds late, and with 4,999 it was 3 seconds late.
+
+## 2027-01-08: third review, of what the second left out
+Read the spec and the code, and tried the built broker over TCP, with cables that come back, stalls, shutdowns and long use. **One bug was found, and it isn't fixed.**
+
+### Bug: a console that has been disconnected still gets its `GO`, seconds late and during a pause
+**Input.** On the tempest sheet, the manager sends `standby 6`, and scenery sends `ready 6 1` and `heartbeat 1000`. Then scenery's link drops for 2 seconds. (Use the socket filter in test/pulled_cable.py, and take it off with `SO_DETACH_FILTER`.)
+
+| Seconds | What happens |
+|-|-|
+| 0 | Scenery's link drops. |
+| 0.2 | The manager's `go 6` gets `OK`, rightly, since scenery's time isn't up. |
+| 1.0 | Scenery is dropped as silent. The manager gets `CREW lights=0 sound=0 scenery=0`, sends `pause`, and gets `PAUSED`. |
+| 2.0 | The link comes back. The `GO` is still queued on the broker's machine, and scenery has none of it. |
+
+**Right answer.** Scenery never gets that `GO`. NOTES.md says that a client that's disconnected as silent or too slow "loses whatever was still queued for it, since a late go is worse than none".
+
+**What it did.** At 3.6 seconds, scenery got `GO 6 ship=out` and then `BYE silent`, with no `PAUSED`, in 5 tries of 5. So the ship moves 2.6 seconds after the manager saw its operator leave and stopped the show. It also happened with a link that was down for 1.5 or 3 seconds, but not for 4.5.
+
+A console that has stopped reading gets the same. With a 4 KB receive buffer, and a jump's 40 KB of settings ahead of the `GO`, it read that `GO` 3 seconds after being dropped as silent. One that was dropped as too slow read it 2 seconds after.
+
+### For the owner to decide
+The worst is first.
+1. **After a stall, an `unready` or a `pause` that's behind a heartbeat is overtaken by what came later.** Scenery was ready for 7, and sent a `heartbeat` and then `unready 7` while another production's `pause` held the broker for 0.4 seconds (5,000 cues pending, 200 consoles). The manager sent `go 7` 0.2 seconds after the `unready`. The cue went in 8 tries of 8, and in none of 8 without that `heartbeat`. With the broker's process stopped for half a second, follow-on 6 also went on an `unready`, or ahead of a `pause`, that was sent 0.3 seconds before it was due. An idle broker had the order right with a gap of 0.2 ms. No rule promises an order between connections, but README.md tells every console to send heartbeats. Should a cue wait for lines that have already arrived?
+2. **A jump moves scenery during a pause, with nobody ready.** After `jump storm`, `pause` and `jump island`, scenery got `SETTINGS ship=in trap=shut`. That's the change of cue 2, which needs confirmation. NOTES.md allows it, but people walk on stage during a pause. Should README.md tell a console not to act on `SETTINGS` until `RESUMED`, or until its operator agrees?
+3. **A follow-on can go for just one of its departments during a shutdown.** Cue 4 was given to lights as well as sound, and was counting down at SIGTERM, while sound had sent part of a line. The manager and lights got `BYE shutting_down` at once. Sound then got `GO 4 track=thunder`, with no manager left to stop it. Should countdowns stop when a shutdown begins?
+4. **A token with a space in it can never join.** The broker starts with no warning, and the `join` gets `ERR join_first`. Should it refuse to start?
+
+A console with no heartbeat, whose link was down for 3 seconds, stayed connected and got its `GO` 3.2 seconds late, followed by `PAUSED`. That's within the 5 seconds that NOTES.md gives it.
+
+### Tried, with no bug found
+- An `unready`, a disconnect, a `pause`, a `cancel` or a `jump` that arrives during a stall, with no line ahead of it. Each came before a later `go`, and before a follow-on that fell due later. So did a disconnect behind a heartbeat.
+- 20,000 rounds of joining, answering, a go and a reset connection. Memory stayed under 4 MB, no file was left open, and the idle broker used no processor time.
+- 62,000 connections from strangers in 8 seconds, with wrong tokens, HTTP, telnet codes and long lines, while nobody read the log. A 1,500 ms delay was under 1 ms late.
+- 500 productions counting down at once, a restart on the same port, and a short delay followed by the longest one, through a pause. A chain of 500 delays of 20 ms ended 0.17 seconds late.
+- A sheets folder that's reached through a link, or that holds a link to one of its own sheets or a file whose name isn't UTF-8. Tokens in the JSON form. A `confirm` that's misspelled, or isn't true or false, stops the broker from starting.
