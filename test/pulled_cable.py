@@ -1,26 +1,10 @@
 #!/usr/bin/env python3
 """An operator whose machine stops answering, with no close, loses their ready within seconds."""
-import ctypes
-import os
-import socket
-import struct
-import sys
 import time
 
-from harness import Client, running_broker
+from harness import Client, require_linux, running_broker
 
-if sys.platform != "linux":
-    open(os.environ["SKIP_FILE"], "w").write("needs Linux's socket filters")
-    sys.exit(0)
-
-
-def ignore_all_packets(connection):
-    """Has this one socket drop whatever arrives, so that it acknowledges nothing."""
-    SO_ATTACH_FILTER, RETURN = 26, 6
-    program = ctypes.create_string_buffer(struct.pack("HBBI", RETURN, 0, 0, 0))
-    option = struct.pack("HP", 1, ctypes.addressof(program))
-    connection.setsockopt(socket.SOL_SOCKET, SO_ATTACH_FILTER, option)
-
+require_linux()
 
 cue = {"name": "1", "confirm": True, "set": {"scenery": {"trap": "open"}}}
 cues = [cue, {**cue, "name": "2"}]
@@ -32,7 +16,7 @@ with running_broker(sheet):
     operator.ask("ready 1 1")
     assert manager.read() == "BOARD 1 ready=scenery waiting="
 
-    ignore_all_packets(operator.socket)
+    operator.drop_link()
     pulled = time.monotonic()
     assert manager.read() == "BOARD 1 ready= waiting=scenery"
     elapsed = time.monotonic() - pulled
@@ -48,7 +32,7 @@ with running_broker(sheet):
     operator = Client("scenery")
     operator.ask("ready 1 1")
     manager.ask("status")
-    ignore_all_packets(operator.socket)
+    operator.drop_link()
     pulled = time.monotonic()
     time.sleep(2)
     manager.ask("standby 2")
@@ -66,7 +50,7 @@ with running_broker(sheet):
     last_line = time.monotonic()
     operator.ask("ready 1 1\nheartbeat 1000")
     assert operator.read() == "OK"
-    ignore_all_packets(operator.socket)
+    operator.drop_link()
     assert manager.read() == "BOARD 1 ready=scenery waiting="
     assert manager.read() == "BOARD 1 ready= waiting=scenery"
     elapsed = time.monotonic() - last_line
