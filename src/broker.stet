@@ -396,6 +396,8 @@ pub fn outbox_notify(client: ClientId) -> tasks.Notify { outbox_filled.derive(In
 
 pub fn Broker.has_output(self, client: ClientId) -> Bool { @outboxes.at(client).text != "" }
 
+pub fn Broker.is_dropped(self, client: ClientId) -> Bool { @outboxes.at(client).is_last }
+
 pub fn Broker.take_outbox(edit self, client: ClientId) -> Outbox {
   replace(edit @outboxes.at_to_edit(client), Outbox {})
 }

@@ -250,7 +250,7 @@ test "a line that's too long ends the connection" {
   })
 }
 
-test "a client that falls far behind is told so, and disconnected" {
+test "a client that falls far behind is disconnected, and loses what was waiting for it" {
   channels = List.filled_by(200, i => "\"channel-{i}\": \"{"x".repeat(200)}\", ").join("")
   with_sheet(tempest.utf8_lossy().replace(`"house": "full"`, channels + `"house": "full"`), () => {
     _ = join("lights", "lights")
@@ -258,7 +258,7 @@ test "a client that falls far behind is told so, and disconnected" {
     expect exchange("manager", "jump storm\n".repeat(60)).has("CREW lights=0 sound=0 scenery=0")
 
     reply = write_bytes("lights", "", 1s)
-    expect reply.bytes().ends_with("\nBYE too_slow\n") and reply.is_closed()
+    expect reply.bytes() == "" and reply.is_closed()
   })
 }
 
@@ -976,7 +976,7 @@ test "a silent console loses its ready on time, even if a write to it is stuck" 
 
     // If it thaws, what it sends is too late.
     _ = Net.write(console, "heartbeat 60000\nready 2 1\n")
-    expect lines_until_closed(console, Clock.monotonic()).last_items(2) == ["OK", "BYE silent"]
+    expect lines_until_closed(console, Clock.monotonic()) == []
     expect send("manager", "go 2") == ["ERR not_ready"]
   })
 }

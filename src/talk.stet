@@ -97,8 +97,11 @@ fn serve_member(edit connection: listener.Connection, member: Member) {
   connection.idle_timeout = forever  // An operator may have nothing to say for a whole act.
   loop {
     outbox = shared_state.change(Shared, (broker, _) => broker.take_outbox(client))
-    send_to_member(edit connection, member, outbox.text)
-    if outbox.is_last { return }
+    if outbox.is_last { return hang_up(connection.socket, outbox.text) }
+    send_to_member(edit connection, member, outbox.text) catch reason {
+      if is_dropped(client) { continue }
+      fail reason
+    }
 
     connection.mark_idle()
     line = connection.read_line_or(
@@ -111,31 +114,55 @@ fn serve_member(edit connection: listener.Connection, member: Member) {
   }
 }
 
-// Nothing is read while a write waits, and what an operator sends meanwhile may be an unready. So
-// one who is ready is dropped, and the cue doesn't go on their word.
+fn is_dropped(client: ClientId) -> Bool {
+  shared_state.read(Shared, broker => broker.is_dropped(client))
+}
+
+// Gives up on the write if the member is dropped meanwhile.
 fn send_to_member(edit connection: listener.Connection, member: Member, text: Str) {
   socket = connection.socket
   has_next_line = connection.buffered().has('\n')
+  can_read_on = connection.buffered().first_items(max_line_size).has('\n')
   tasks.cancel_when(
     () => {
       connection.send(text)
-      if not has_next_line { connection.flush() }  // Or the next read would, with nobody watching.
+      if not can_read_on { connection.flush() }  // Or the listener would, with nobody watching.
     },
-    () => while tasks.sleep(max_unheard) is :woke {
-      if not has_next_line and Net.peek(socket) is :quiet { continue }
-      shared_state.change(
-        Shared,
-        (broker, tx) => broker.drop_if_ready(edit tx, member.production, member.client),
-      )
-    },
+    () => watch_write(socket, member, has_next_line),
   )
+}
+
+// Returns once the member has been dropped. Nothing is read while a write waits, and what an
+// operator sends meanwhile may be an unready. So one who is ready is dropped, and the cue doesn't
+// go on their word.
+fn watch_write(socket: net.Conn, member: Member, has_next_line: Bool) {
+  client = member.client
+  while not broker.outbox_notify(client).wait_until(max_unheard, () => is_dropped(client)) {
+    if tasks.is_canceled() { return }
+    if not has_next_line and Net.peek(socket) is :quiet { continue }
+    shared_state.change(
+      Shared,
+      (broker, tx) => broker.drop_if_ready(edit tx, member.production, client),
+    )
+  }
+}
+
+// Ends a dropped client's connection, without waiting. After an ordinary close, the system would
+// keep trying to deliver what was written earlier, and a late go is worse than none. A reset can
+// lose the goodbye, so it's only used if there's something to discard.
+fn hang_up(socket: net.Conn, goodbye: Str) {
+  has_unsent_output = Net.unacked_bytes(socket) > 0
+  _ = Net.write_some(socket, goodbye)
+
+  // The shutdown keeps the listener from sending any output that it has held back.
+  if has_unsent_output { net.reset(socket) } else { Net.shutdown(socket) }
 }
 
 pub fn send_goodbye(socket: net.Conn, reason: listener.EndReason) {
   match reason {
     :full => _ = Net.write(socket, "BYE full\n")
     :draining => _ = Net.write(socket, "BYE shutting_down\n")
-    :too_long => _ = Net.write(socket, "BYE line_too_long\n")
+    :too_long => hang_up(socket, "BYE line_too_long\n")
     :idle | :stopped(_) | :closed | :aborted => {}
   }
 }

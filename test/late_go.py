@@ -36,6 +36,16 @@ with running_broker(tempest()):
     lights.send("heartbeat 500")
     assert lights.lines.read() == "OK\nBYE silent\n"
 
+    # The goodbye also arrives right behind other signals, which may not have been acknowledged.
+    sound.ask("heartbeat 500")
+    heard = ""
+    while not heard.startswith("BYE"):
+        manager.ask("jump storm")
+        heard = sound.read()
+        if heard == "JUMP storm":
+            assert sound.read() == "SETTINGS track=none"
+    assert heard == "BYE silent"
+
 # This console has stopped reading, and the go is behind a jump's settings.
 sheet = tempest()
 sheet["departments"]["scenery"].update({f"line-{i}": "x" * 30 for i in range(1000)})
