@@ -1379,3 +1379,38 @@ test "a go isn't disturbed by another production's jump at the same moment" {
       == ["STANDBY 2 1 ship=in", "CANCEL 2", "JUMP storm", "SETTINGS ship=out trap=shut"]
   })
 }
+
+// ## Shutting down
+
+const crew = ["lights", "sound", "scenery", "manager"]
+
+// Sends SIGTERM, and runs `meanwhile` until the broker has exited. Returns what each of the crew
+// has been sent since they last read.
+fn shut_down(meanwhile: fn()) -> List<List<Text>> {
+  tasks.all(meanwhile, send_sigterm)
+  crew.map(role => receive(role))
+}
+
+test "a follow-on doesn't go during a shutdown, even for a console that's partway through a line" {
+  with_crew(() => {
+    _ = send("manager", "standby 3\ngo 3")
+    _ = exchange("sound", "sta")
+    _ = receive("lights")
+    for lines in shut_down(() => {}) { expect lines == ["BYE shutting_down"] }
+  })
+}
+
+test "a go that's completed during a shutdown gets no OK" {
+  with_crew(() => {
+    _ = send("manager", "standby 5")
+    _ = exchange("manager", "go 5")
+    for role in crew { _ = receive(role) }
+
+    heard = shut_down(() => {
+      wait(300ms)
+      expect exchange("manager", "\n") == ["BYE shutting_down"]
+    })
+
+    for lines in heard[..3] { expect lines == ["BYE shutting_down"] }
+  })
+}
