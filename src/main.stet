@@ -33,6 +33,11 @@ claim never uses Show.set_heartbeat except [commands.run]
 claim never uses Show.hear_from except [broker.handle_line]
 claim never uses broker.handle_line except [talk.handle_connection]
 
+// A cue is only tried if no shutdown had begun, since some of its departments may have left.
+claim before Show.go(_, _, _) inside broker.handle_line, broker.run_timer {
+  last listener.is_stopping returned false
+}
+
 data Options is cli.Cli {
   listen: net.Address,  // where clients connect
   sheets: cli.File,     // a folder with a cue sheet, NAME.json, for each production
