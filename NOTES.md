@@ -19,6 +19,7 @@
 13. My short ready only answers for me, and for the cue that it names.
 14. A console that always sends call numbers gets exactly the answers that it got before there was a short ready.
 15. Once my console has been dropped, no signal that was still waiting for it reaches it.
+16. No cue goes once a shutdown has begun.
 
 ## Other rules
 - The manager may put any cue on standby, in any scene and even if it has gone before. Only `jump` makes up for skipped cues.
@@ -45,6 +46,7 @@
 - A line that's waiting behind a write hasn't been read, so it doesn't start a heartbeat's time again. A manager isn't silent while their own `go` waits for follow-ons.
 - A heartbeat's MS is written in digits alone, with no sign.
 - A client that's dropped as silent or too slow, or for a line that's too long, loses whatever hadn't reached its machine, since a late go is worse than none. One that closes its own side is still sent what had been written to it.
+- A shutdown begins when the broker notices the signal. A cue that's due just as a stalled broker continues may go first, for all of its departments.
 - A client has 60 seconds from connecting to join, or it's closed with no message. Once it has joined, a line that isn't a command gets an error and leaves the connection open.
 - A token under 16 bytes gets only a warning at startup.
 - A public address gets 30 wrong tokens and then one every 2 seconds, with `try_later` in between. A token of 16 bytes or more is always checked, so guessing can't lock out the crew. Private addresses aren't limited.

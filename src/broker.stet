@@ -2,6 +2,7 @@
 // to a show fills the outboxes in the same step, so everyone hears of events in the same order.
 import shared_state { SharedState, Table, Tx, Visitor }
 import tasks
+import server/listener
 import ./commands { Command }
 import ./events { Call, Event, Role }
 import ./protocol
@@ -137,7 +138,10 @@ pub data WhenRead {
   pause_count: Int,
 }
 
-// Carries out a command. A manager's go comes after the follow-ons that are due.
+pub data ShuttingDown {}
+
+// Carries out a command. A manager's go comes after the follow-ons that are due. Once a shutdown
+// has begun, a go fails, and gets no answer.
 fn run_in_turn(production: Str, client: ClientId, command: Command) {
   when_read: WhenRead? = match command {
     :go(cue) => shared_state.read(Shared, broker => {
@@ -148,6 +152,7 @@ fn run_in_turn(production: Str, client: ClientId, command: Command) {
   }
 
   loop {
+    if command is :go(_) and listener.is_stopping() { fail ShuttingDown {} }
     progress = shared_state.change(
       Shared,
       (broker, tx) => broker.run(edit tx, production, client, command, when_read),
@@ -344,18 +349,45 @@ fn Broker.drop_client(edit self, edit tx: Tx, production: Str, client: ClientId,
 
 // ## Timers
 
-// Starts a production's delayed cues as they fall due, and drops its clients as they fall silent,
-// until it's canceled.
-pub fn run_timer(production: Str) {
+pub fn run_timers(production: Str) {
+  tasks.all(() => run_countdowns(production), () => watch_heartbeats(production))
+}
+
+// Starts a production's delayed cues as they fall due, until a shutdown begins.
+fn run_countdowns(production: Str) {
+  while wait_for_deadline(production, show => show.next_countdown()?.due) {
+    if listener.is_stopping() { return }
+    shared_state.change(Shared, (broker, tx) => broker.end_countdown(edit tx, production))
+  }
+}
+
+// Drops a production's clients as they fall silent, until it's canceled.
+fn watch_heartbeats(production: Str) {
+  while wait_for_deadline(production, show => show.next_heartbeat_deadline()) {
+    shared_state.change(
+      Shared,
+      (broker, tx) => broker.drop_silent_clients(edit tx, production, Clock.monotonic()),
+    )
+  }
+}
+
+// Waits for a time that moves as the show changes. Returns false if the task is canceled.
+fn wait_for_deadline(production: Str, deadline_in: pure fn(Show) -> MonotonicTime?) -> Bool {
   changed = show_changed.derive_from_text(production)
 
   // The sleep lets clients be served between the cues of a chain that has no delays.
   while tasks.sleep(0ms) is :woke {
-    due = next_due(production)
+    due = shared_state.read(Shared, broker => deadline_in(broker.shows.at(production)))
     timeout = if due is some(time) { time - Clock.monotonic() } else { forever }
-    if changed.wait_until(timeout, () => next_due(production) != due) { continue }
-    shared_state.change(Shared, (broker, tx) => broker.end_countdown(edit tx, production))
+    has_moved = changed.wait_until(
+      timeout,
+      () => shared_state.read(Shared, broker => deadline_in(broker.shows.at(production))) != due,
+    )
+
+    if not has_moved { return not tasks.is_canceled() }
   }
+
+  false
 }
 
 pub fn Broker.end_countdown(edit self, edit tx: Tx, production: Str) {
@@ -366,10 +398,6 @@ pub fn Broker.end_countdown(edit self, edit tx: Tx, production: Str) {
   @drop_slow_clients(edit tx, production)
   @shows.at_to_edit(production).end_countdown(now)
   @announce(edit tx, production)
-}
-
-fn next_due(production: Str) -> MonotonicTime? {
-  shared_state.read(Shared, broker => broker.shows.at(production).next_deadline())
 }
 
 // ## Outboxes

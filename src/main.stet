@@ -34,7 +34,7 @@ claim never uses Show.hear_from except [broker.handle_line]
 claim never uses broker.handle_line except [talk.handle_connection]
 
 // A cue is only tried if no shutdown had begun, since some of its departments may have left.
-claim before Show.go(_, _, _) inside broker.handle_line, broker.run_timer {
+claim before Show.go(_, _, _) inside broker.handle_line, broker.run_countdowns {
   last listener.is_stopping returned false
 }
 
@@ -80,7 +80,7 @@ fn main() {
       port => Console.line("listening on {options.listen.line_with_port(port)}"),
       connection => talk.handle_connection(edit connection, tokens),
       talk.send_goodbye,
-      background: () => _ = tasks.map(sheets.keys(), production => broker.run_timer(production)),
+      background: () => _ = tasks.map(sheets.keys(), production => broker.run_timers(production)),
     )
     if not has_listened { tasks.quit(1) }
   }

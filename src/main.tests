@@ -1414,3 +1414,11 @@ test "a go that's completed during a shutdown gets no OK" {
     for lines in heard[..3] { expect lines == ["BYE shutting_down"] }
   })
 }
+
+test "a console can still fall silent during a shutdown" {
+  with_crew(() => {
+    _ = send("manager", "standby 3\ngo 3")
+    _ = exchange("sound", "heartbeat 2000\nsta")
+    expect shut_down(() => {})[1] == ["BYE silent"]
+  })
+}

@@ -429,11 +429,9 @@ pub fn Show.first_silent_client(self, now: MonotonicTime) -> ClientId? {
   try silent_clients.min_by(client => Int(client))
 }
 
-// When a countdown next ends, or a heartbeat's time is up.
-pub fn Show.next_deadline(self) -> MonotonicTime? {
-  var deadlines = @heartbeats.map((_, heartbeat) => heartbeat.deadline())
-  if @next_countdown() is some(next) { deadlines.push(next.due) }
-  deadlines.min()
+// When a heartbeat's time is next up.
+pub fn Show.next_heartbeat_deadline(self) -> MonotonicTime? {
+  @heartbeats.map((_, heartbeat) => heartbeat.deadline()).min()
 }
 
 // ## Readiness

@@ -111,7 +111,7 @@ fn performance(plans: [Plan], pauses: [u32?]) -> List<(Text, Duration)> {
       show.pause(now)
       now += Int(length_us) * 1us
       show.end_countdown(now)
-      expect show.next_deadline() is none
+      expect show.next_countdown() is none
       show.resume(now)
     }
 

@@ -95,6 +95,7 @@ fn detect_dead_peer(socket: net.Conn) fails listener.EndReason {
 fn serve_member(edit connection: listener.Connection, member: Member) {
   client = member.client
   connection.idle_timeout = forever  // An operator may have nothing to say for a whole act.
+  var is_go_cut_short = false
   loop {
     outbox = shared_state.change(Shared, (broker, _) => broker.take_outbox(client))
     if outbox.is_last { return hang_up(connection.socket, outbox.text) }
@@ -103,15 +104,24 @@ fn serve_member(edit connection: listener.Connection, member: Member) {
       fail reason
     }
 
+    // A cue that went before a shutdown has to reach all of its departments, and the read would end
+    // the connection first.
+    if listener.is_stopping() and has_output(client) { continue }
     connection.mark_idle()
+    if is_go_cut_short { fail listener.EndReason.draining }
     line = connection.read_line_or(
       max_line_size,
       broker.outbox_notify(client),
-      () => shared_state.read(Shared, broker => broker.has_output(client)),
+      () => has_output(client),
     ) else continue
 
-    broker.handle_line(member.production, client, line)
+    // The follow-ons that such a go has waited for are yet to be sent.
+    broker.handle_line(member.production, client, line) catch _ { is_go_cut_short = true }
   }
+}
+
+fn has_output(client: ClientId) -> Bool {
+  shared_state.read(Shared, broker => broker.has_output(client))
 }
 
 fn is_dropped(client: ClientId) -> Bool {

@@ -1,5 +1,5 @@
 #!/usr/bin/env python3
-"""Whenever a shutdown comes, each cue has gone for everyone or for nobody, and no more go."""
+"""Whenever a shutdown comes, each cue has gone for everyone or for nobody."""
 import itertools
 import signal
 import time
@@ -24,10 +24,13 @@ def join_crew():
     return crew
 
 
-def goes_before_the_end(client):
-    lines = client.read_until("BYE shutting_down")
-    assert client.lines.read() == ""
-    return [line for line in lines if line.startswith("GO ")]
+def expect_the_same_goes(crew):
+    heard = []
+    for client in crew:
+        lines = client.read_until("BYE shutting_down")
+        assert client.lines.read() == ""
+        heard.append([line for line in lines if line.startswith("GO ")])
+    assert all(goes == heard[0] for goes in heard), [goes[-1:] for goes in heard]
 
 
 # It comes partway through a chain, which a go may be waiting for.
@@ -38,10 +41,10 @@ for commands, delay, _ in itertools.product(["go 0", "go 0\ngo last"], [0, 1], r
         crew[-1].send(commands)
         time.sleep(0.02)
         server.terminate()
-        heard = [goes_before_the_end(client) for client in crew]
-        assert all(goes == heard[0] for goes in heard), [goes[-1:] for goes in heard]
+        expect_the_same_goes(crew)
 
-# It comes during a stall, in which a go arrives or a follow-on falls due, before or after it.
+# It comes during a stall, in which a go arrives or a follow-on falls due, before or after it. That
+# cue may go in the moment before the continued process notices the signal.
 for is_by_hand, is_signal_first, is_ready in itertools.product([True, False], repeat=3):
     with running_broker(chain(600)) as server:
         crew = join_crew()
@@ -62,5 +65,15 @@ for is_by_hand, is_signal_first, is_ready in itertools.product([True, False], re
         if not is_signal_first:
             server.terminate()
         server.send_signal(signal.SIGCONT)
-        for client in crew:
-            assert client.lines.read() == "BYE shutting_down\n", (is_by_hand, is_signal_first)
+        expect_the_same_goes(crew)
+
+# It comes just after a go, which for one console is still waiting behind 6 MB of settings.
+sheet = chain(60000)
+sheet["departments"] = {**DEPARTMENTS, "scenery": {f"line-{i}": "x" * 200 for i in range(30000)}}
+with running_broker(sheet) as server:
+    crew = join_crew()
+    crew[-1].send("jump a\nstandby last\ngo last")
+    crew[0].read_until("GO last")
+    server.terminate()
+    time.sleep(0.2)
+    assert crew[1].read_until("BYE shutting_down")[-1] == "GO last"
