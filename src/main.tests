@@ -1228,6 +1228,50 @@ test "a pause lasts with nobody connected" {
   })
 }
 
+// ## Lines that have arrived when a cue is due
+
+// Stops the broker for this long, and returns at once.
+fn stall(time: Duration) { scenarios.main_host().pause(time) }
+
+// Sends the lines, and doesn't wait for a reply.
+fn post(connection: Str, lines: Str) { expect write_bytes(connection, lines, 1ms).bytes() == "" }
+
+test "a go doesn't overtake an unready that's behind heartbeats" {
+  heartbeats = "heartbeat 5000\n".repeat(each(1, 100))
+  with_crew(() => {
+    _ = send("manager", "standby 6")
+    _ = send("scenery", "ready 6 1")
+    _ = receive("manager")
+    stall(500ms)
+    post("scenery", "{heartbeats}unready 6\n")
+    wait(200ms)
+    post("manager", "go 6\n")
+    wait(400ms)
+    expect receive("manager") == ["BOARD 6 ready= waiting=scenery", "ERR not_ready"]
+    expect receive("scenery").all(line => line == "OK")
+  })
+}
+
+test "a follow-on doesn't overtake an unready or a pause that's behind a heartbeat" {
+  (sender, line, signals) = each(
+    ("scenery", "unready 6", "OK, OK, HELD 6"),
+    ("manager", "pause", "PAUSED, STANDBY 6 3 ship=out, FOLLOW 6 0"),
+  )
+  with_crew(() => {
+    _ = send("manager", "standby 5")
+    went_at = Clock.monotonic()
+    _ = send("manager", "go 5")
+    _ = send("scenery", "ready 6 2")
+    _ = receive("manager")
+    wait(went_at + 3600ms - Clock.monotonic())
+    stall(600ms)
+    wait(100ms)
+    post(sender, "heartbeat 5000\n{line}\n")
+    wait(600ms)
+    expect receive("scenery").join(", ") == signals
+  })
+}
+
 // ## Catching up
 
 test "an operator who comes back is told what's in place and what's pending, and no old go" {
