@@ -1272,6 +1272,55 @@ test "a follow-on doesn't overtake an unready or a pause that's behind a heartbe
   })
 }
 
+// Whoever sends these, they do nothing to cue 6.
+table Chatter | line: Str {
+  heartbeat   | "heartbeat 60000\n"
+  status      | "status\n"
+  typo        | "raedy 6\n"
+  refused     | "unready 7\n"
+}
+
+table Objection  | sender: Str | lines: Str {
+  unready        | "scenery"   | "unready 6\n"
+  second_thought | "scenery"   | "unready 6\nready 6 1\nunready 6\n"
+  pause          | "deputy"    | "pause\n"
+  cancel         | "deputy"    | "cancel 6\n"
+}
+
+type Repeats = Int where 0 <= it <= 50
+type Trigger = go | countdown | countdown_before_a_go
+
+test "no cue goes past an objection that has arrived, whatever is ahead of it" (
+  objection: Objection,
+  trigger: Trigger,
+  ahead: [(Chatter, Repeats); 4],
+  is_sent_first: Bool,
+) {
+  with_crew(() => {
+    _ = join("deputy", "manager")
+    _ = send("manager", "standby 6\nstandby 5\nstandby 1")
+    _ = send("scenery", "ready 6 1")
+    if trigger is not :go { _ = send("manager", "go 5") }
+    for role in ["manager", "deputy", "scenery"] { _ = receive(role) }
+
+    backlog = ahead.map(((chatter, count)) => chatter.line.repeat(count)).join("")
+    var posts: List<(Str, Text)> = [(objection.sender, backlog + objection.lines)]
+    match trigger {
+      :go => posts.push(("manager", "go 6\n"))
+      :countdown => {}
+      :countdown_before_a_go => posts.push(("manager", "go 1\n"))
+    }
+
+    if not is_sent_first { posts.reverse() }
+    stall(5s)
+    for (sender, lines) in posts { post(sender, lines) }
+
+    wait(6s)
+    expect not receive("scenery").has("GO 6 ship=out")
+    expect receive("manager").any(line => line is "BOARD 6 ready= waiting=scenery" | "CANCEL 6")
+  })
+}
+
 // ## Catching up
 
 test "an operator who comes back is told what's in place and what's pending, and no old go" {
