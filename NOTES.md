@@ -20,6 +20,7 @@
 14. A console that always sends call numbers gets exactly the answers that it got before there was a short ready.
 15. Once my console has been dropped, no signal that was still waiting for it reaches it.
 16. No cue goes once a shutdown has begun.
+17. No cue overtakes an `unready` or a `pause` that had already reached the broker, within README.md's limits.
 
 ## Other rules
 - The manager may put any cue on standby, in any scene and even if it has gone before. Only `jump` makes up for skipped cues.

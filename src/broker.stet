@@ -6,12 +6,13 @@ import server/listener
 import ./commands { Command }
 import ./events { Call, Event, Role }
 import ./protocol
+import ./roll_call { RollCall }
 import ./sheet { Sheet, Word }
 import ./show { ClientId, Refusal, Show, has_nobody_silent, is_silent }
 import ./status
 
 const max_backlog = 1 << 20  // A client that falls more bytes behind than this is disconnected.
-const outbox_filled = tasks.Notify.new()
+const client_needed = tasks.Notify.new()
 const show_changed = tasks.Notify.new()
 
 pub shared port Shared = SharedState<Broker>
@@ -140,8 +141,8 @@ pub data WhenRead {
 
 pub data ShuttingDown {}
 
-// Carries out a command. A manager's go comes after the follow-ons that are due. Once a shutdown
-// has begun, a go fails, and gets no answer.
+// Carries out a command. A manager's go comes after the crew's lines that have arrived, and the
+// follow-ons that are due. Once a shutdown has begun, a go fails, and gets no answer.
 fn run_in_turn(production: Str, client: ClientId, command: Command) {
   when_read: WhenRead? = match command {
     :go(cue) => shared_state.read(Shared, broker => {
@@ -152,6 +153,11 @@ fn run_in_turn(production: Str, client: ClientId, command: Command) {
   }
 
   loop {
+    if command is :go(_) and is_manager(production, client) {
+      RollCall.report(client, :excused)  // Their own later lines wait behind the go.
+      if not roll_call.wait_for_crew(production) { fail ShuttingDown {} }
+    }
+
     if command is :go(_) and listener.is_stopping() { fail ShuttingDown {} }
     progress = shared_state.change(
       Shared,
@@ -161,6 +167,14 @@ fn run_in_turn(production: Str, client: ClientId, command: Command) {
     // As in the timer, the sleep lets other clients be served between the cues of a long chain.
     if progress is :done or tasks.sleep(0ms) is not :woke { return }
   }
+}
+
+fn is_manager(production: Str, client: ClientId) -> Bool {
+  shared_state.read(Shared, broker => broker.shows.at(production).crew.get(client) == :manager)
+}
+
+pub fn possible_objectors(production: Str) -> List<ClientId> {
+  shared_state.read(Shared, broker => broker.shows.at(production).possible_objectors())
 }
 
 // A go is postponed if a follow-on was due, which has gone or been held in its place.
@@ -344,7 +358,7 @@ fn Broker.drop_client(edit self, edit tx: Tx, production: Str, client: ClientId,
   }
 
   @outboxes.put(client, Outbox { text, is_last: true })
-  tx.wake_all(outbox_notify(client))
+  tx.wake_all(client_notify(client))
 }
 
 // ## Timers
@@ -356,7 +370,7 @@ pub fn run_timers(production: Str) {
 // Starts a production's delayed cues as they fall due, until a shutdown begins.
 fn run_countdowns(production: Str) {
   while wait_for_deadline(production, show => show.next_countdown()?.due) {
-    if listener.is_stopping() { return }
+    if not roll_call.wait_for_crew(production) or listener.is_stopping() { return }
     shared_state.change(Shared, (broker, tx) => broker.end_countdown(edit tx, production))
   }
 }
@@ -417,10 +431,11 @@ pub fn Broker.tell(edit self, edit tx: Tx, client: ClientId, lines: Str) {
   edit outbox = @outboxes.at_to_edit(client)
   outbox.text.add(lines)
   outbox.longest_message = max(outbox.longest_message, lines.size)
-  tx.wake_all(outbox_notify(client))
+  tx.wake_all(client_notify(client))
 }
 
-pub fn outbox_notify(client: ClientId) -> tasks.Notify { outbox_filled.derive(Int(client)) }
+// Wakes a client's task, when it has something to be sent or a roll call to answer.
+pub fn client_notify(client: ClientId) -> tasks.Notify { client_needed.derive(Int(client)) }
 
 pub fn Broker.has_output(self, client: ClientId) -> Bool { @outboxes.at(client).text != "" }
 

@@ -1321,6 +1321,94 @@ test "no cue goes past an objection that has arrived, whatever is ahead of it" (
   })
 }
 
+test "a go waits for 250 lines from one console" {
+  (count, answer) = each((249, "ERR not_ready"), (2000, "OK"))
+  with_crew(() => {
+    confirm_cue_2()
+    stall(500ms)
+    post("scenery", "heartbeat 5000\n".repeat(count) + "unready 2\n")
+    post("manager", "go 2\n")
+    wait(600ms)
+    expect receive("manager").last() == answer
+  })
+}
+
+test "a console that flooded earlier is waited for again once it has caught up" {
+  with_crew(() => {
+    confirm_cue_2()
+    _ = exchange("scenery", "status\n".repeat(1000))
+    stall(500ms)
+    post("scenery", "heartbeat 5000\n".repeat(100) + "unready 2\nsta")
+    post("manager", "go 2\n")
+    wait(600ms)
+    expect receive("manager").last() == "ERR not_ready"
+  })
+}
+
+test "a ready operator's unfinished line doesn't hold up a go" {
+  (piece, answer) = each((Text("unready 2"), "OK"), ("x".repeat(5000), "ERR not_ready"))
+  with_crew(() => {
+    confirm_cue_2()
+    stall(500ms)
+    post("manager", "go 2\n")
+    post("scenery", piece)
+    wait(500ms)
+    expect receive("manager").last() == answer
+  })
+}
+
+test "a go waits a tenth of a second for a stuck write, but only if lines are behind it" {
+  (behind, answer, delay) = each(("", "OK", 0), ("unready 2\n", "ERR not_ready", 95))
+  with_deaf_console(1000, console => {
+    at_once = ms_until("OK", "status")
+    _ = Net.write(console, "status\n{behind}")
+    wait(5ms)
+    expect delay - 3 <= ms_until(answer, "go 2") - at_once <= delay + 3
+  })
+}
+
+// Scenery is ready for cue 2, and has a line behind a stuck write. So the manager's `go 6`, which a
+// spare operator has confirmed, is left waiting for nearly a tenth of a second.
+fn with_waiting_go(scenario: fn()) {
+  with_deaf_console(1000, console => {
+    _ = join("spare", "scenery")
+    _ = send("manager", "standby 6")
+    _ = send("spare", "ready 6 2")
+    _ = receive("manager")
+    _ = Net.write(console, "status\nstatus\n")
+    wait(5ms)
+    post("manager", "go 6\n")
+    wait(20ms)
+    scenario()
+  })
+}
+
+test "an unready counts if it arrives during a stall in the middle of a go's wait" {
+  with_waiting_go(() => {
+    stall(500ms)
+    post("spare", "heartbeat 5000\n".repeat(100) + "unready 6\n")
+    wait(600ms)
+    expect receive("manager").last() == "ERR not_ready"
+  })
+}
+
+test "a go that's waiting for a console doesn't go if a shutdown begins" {
+  with_waiting_go(() => {
+    send_sigterm()
+    expect receive("spare") == ["BYE shutting_down"]
+    expect receive("manager").all(line => line is not "GO 6" | "OK")
+  })
+}
+
+test "a manager's pause waits behind their own go, and comes before its follow-on" {
+  with_chain(0, false, () => {
+    _ = send("manager", "standby 1")
+    _ = send("manager", "go 1\nheartbeat 5000\npause")
+    expect receive("lx").filter(line => line.cut(' ').0 is "GO" | "PAUSED")
+      == ["GO 1 x=1", "PAUSED"]
+  })
+}
+
 // ## Catching up
 
 test "an operator who comes back is told what's in place and what's pending, and no old go" {

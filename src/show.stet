@@ -486,6 +486,28 @@ pub fn Show.withdraw_ready(edit self, client: ClientId, name: Word) fails Refusa
   if standby.ready.swap_remove(client) { @events.push(standby.readiness(@crew)) }
 }
 
+// The clients whose next line could stop a cue, who are the managers and whoever is ready for one.
+pub fn Show.possible_objectors(self) -> List<ClientId> {
+  claim every client, role in @crew {
+    if role is :manager { result.has(client) }
+  }
+
+  claim every _, standby in @standbys {
+    every client in standby.ready { result.has(client) }
+  }
+
+  var ready = Set<ClientId>()
+  for _, standby in @standbys {
+    invariant every name, seen in @standbys {
+      _rest.has(name) or every client in seen.ready { ready.has(client) }
+    }
+
+    ready.add_all(standby.ready)
+  }
+
+  @crew.keys().filter(client => @crew[client] is :manager or ready.has(client))
+}
+
 // Finds a standby that this client may answer.
 fn Show.pending_for(self, client: ClientId, name: Word) -> read Standby fails Refusal {
   standby = @pending(name)

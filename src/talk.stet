@@ -8,6 +8,7 @@ import server/config
 import server/listener
 import ./broker { Shared }
 import ./protocol
+import ./roll_call { RollCall }
 import ./show { ClientId, Show }
 
 const max_line_size = 1024
@@ -19,6 +20,10 @@ const max_silence = 5s
 // How long a write may keep a ready operator from being heard.
 const max_unheard = 100ms
 
+// How much of one client's burst a cue waits for.
+const max_burst_lines = 250
+const max_burst_time = 100ms
+
 pub const options: listener.Options = listener.Options {
   files_per_connection: 0,
   write_timeout: max_silence,
@@ -29,6 +34,7 @@ pub const options: listener.Options = listener.Options {
 unique type Member { production: Text, client: ClientId } cleanup leave(production, client)
 
 fn leave(production: Str, client: ClientId) {
+  RollCall.leave(client)
   shared_state.change(Shared, (broker, tx) => broker.leave(edit tx, production, client))
 }
 
@@ -91,33 +97,75 @@ fn detect_dead_peer(socket: net.Conn) fails listener.EndReason {
   }
 }
 
+// What a client has sent since it was last caught up. `time` is what its own commands and the
+// writes to it have taken, so a broker that's stalled or busy with others doesn't use it up.
+data Burst { lines: Int = 0, time: Duration = 0ms }
+
+fn Burst.is_flood(self) -> Bool { @lines >= max_burst_lines or @time >= max_burst_time }
+
+// A go's time is spent waiting for others, and even the largest show has to get through heartbeats.
+fn Burst.add(edit self, line: [u8], time: Duration) {
+  @lines += 1
+  if protocol.parse_command(line) is not some(:go(_) | :heartbeat(_)) { @time += time }
+}
+
 // Replies go through the outbox too, which keeps them in order with the signals.
 fn serve_member(edit connection: listener.Connection, member: Member) {
   client = member.client
   connection.idle_timeout = forever  // An operator may have nothing to say for a whole act.
-  var is_go_cut_short = false
+  RollCall.enter(client)
+  var burst = Burst {}, is_go_cut_short = false
   loop {
     outbox = shared_state.change(Shared, (broker, _) => broker.take_outbox(client))
     if outbox.is_last { return hang_up(connection.socket, outbox.text) }
-    send_to_member(edit connection, member, outbox.text) catch reason {
+
+    is_behind = has_input(connection.socket, connection.buffered().has('\n'))
+    if is_behind {
+      RollCall.report(client, if burst.is_flood() { :excused } else { :behind })
+    } else {
+      burst = Burst {}
+      RollCall.report(client, :caught_up)
+    }
+
+    write_time = send_to_member(edit connection, member, outbox.text) catch reason {
       if is_dropped(client) { continue }
       fail reason
     }
+
+    if is_behind { burst.time += write_time }
 
     // A cue that went before a shutdown has to reach all of its departments, and the read would end
     // the connection first.
     if listener.is_stopping() and has_output(client) { continue }
     connection.mark_idle()
     if is_go_cut_short { fail listener.EndReason.draining }
-    line = connection.read_line_or(
-      max_line_size,
-      broker.outbox_notify(client),
-      () => has_output(client),
-    ) else continue
+    line = next_line(edit connection, client) else continue
 
     // The follow-ons that such a go has waited for are yet to be sent.
+    read_at = Clock.monotonic()
     broker.handle_line(member.production, client, line) catch _ { is_go_cut_short = true }
+    burst.add(line, Clock.monotonic() - read_at)
   }
+}
+
+// Returns none if there's something to send, or a roll call to answer.
+fn next_line(edit connection: listener.Connection, client: ClientId) -> List<u8>? {
+  // During a roll call the read returns at once, so what has arrived has to be in the buffer.
+  if RollCall.is_asked(client)
+      and not connection.buffered().has('\n')
+      and Net.peek(connection.socket) is not :quiet {
+    connection.fill_buffer()
+  }
+
+  connection.read_line_or(
+    max_line_size,
+    broker.client_notify(client),
+    () => has_output(client) or RollCall.is_asked(client),
+  )
+}
+
+fn has_input(socket: net.Conn, has_next_line: Bool) -> Bool {
+  has_next_line or Net.peek(socket) is not :quiet
 }
 
 fn has_output(client: ClientId) -> Bool {
@@ -128,32 +176,47 @@ fn is_dropped(client: ClientId) -> Bool {
   shared_state.read(Shared, broker => broker.is_dropped(client))
 }
 
-// Gives up on the write if the member is dropped meanwhile.
-fn send_to_member(edit connection: listener.Connection, member: Member, text: Str) {
+// Returns how long the write took. It's given up if the member is dropped meanwhile.
+fn send_to_member(edit connection: listener.Connection, member: Member, text: Str) -> Duration {
   socket = connection.socket
   has_next_line = connection.buffered().has('\n')
   can_read_on = connection.buffered().first_items(max_line_size).has('\n')
   tasks.cancel_when(
     () => {
+      started = Clock.monotonic()
       connection.send(text)
       if not can_read_on { connection.flush() }  // Or the listener would, with nobody watching.
+      Clock.monotonic() - started
     },
     () => watch_write(socket, member, has_next_line),
   )
 }
 
-// Returns once the member has been dropped. Nothing is read while a write waits, and what an
-// operator sends meanwhile may be an unready. So one who is ready is dropped, and the cue doesn't
-// go on their word.
+// Answers roll calls while a write waits, and returns once the member has been dropped. Nothing is
+// read meanwhile, and what an operator sends may be an unready. So one who is ready is dropped, and
+// the cue doesn't go on their word.
 fn watch_write(socket: net.Conn, member: Member, has_next_line: Bool) {
   client = member.client
-  while not broker.outbox_notify(client).wait_until(max_unheard, () => is_dropped(client)) {
-    if tasks.is_canceled() { return }
-    if not has_next_line and Net.peek(socket) is :quiet { continue }
-    shared_state.change(
-      Shared,
-      (broker, tx) => broker.drop_if_ready(edit tx, member.production, client),
+  var next_check = Clock.monotonic() + max_unheard
+  loop {
+    is_needed = broker.client_notify(client).wait_until(
+      next_check - Clock.monotonic(),
+      () => is_dropped(client)
+        or (RollCall.is_asked(client) and not has_input(socket, has_next_line)),
     )
+
+    if tasks.is_canceled() or is_dropped(client) { return }
+    if not is_needed { next_check = Clock.monotonic() + max_unheard }
+    if not has_input(socket, has_next_line) {
+      RollCall.report(client, :caught_up)
+    } else if not is_needed {
+      shared_state.change(
+        Shared,
+        (broker, tx) => broker.drop_if_ready(edit tx, member.production, client),
+      )
+
+      RollCall.report(client, :excused)
+    }
   }
 }
 

@@ -126,8 +126,20 @@ with running_broker(sheet) as server:
     assert latecomer.read() == "ERR stale_call"
     latecomer.ask(f"ready {own[0]} {calls[own[0]]}")
     latecomer.ask(f"ready {own[-1]}")
-    latecomer.lines.close()
-    latecomer.socket.close()
+
+    # A go waits for an unready that's behind heartbeats, though each of those is slow here.
+    cue = cues[int(own[0])]
+    (other,) = [Client(role) for role in cue["set"] if role != latecomer.role]
+    other.ask(f"ready {own[0]}")
+    manager.ask("resume")
+    with timed("a go behind 100 heartbeats"):
+        latecomer.send("heartbeat 60000\n" * 100 + f"unready {own[0]}")
+        manager.send(f"go {own[0]}")
+        assert manager.read().startswith(f"BOARD {own[0]} ready={other.role} ")
+        assert manager.read() == "ERR not_ready"
+    for operator in [latecomer, other]:
+        operator.lines.close()
+        operator.socket.close()
     while manager.read() != nobody:
         pass
 
