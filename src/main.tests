@@ -1218,6 +1218,13 @@ test "a pause lasts through a jump, and after its manager has left" {
   })
 }
 
+test "a jump during a pause sends a confirmed cue's changes, with nobody ready" {
+  with_crew(() => {
+    _ = send("manager", "pause\njump island")
+    expect receive("scenery") == ["PAUSED", "JUMP island", "SETTINGS ship=in trap=shut"]
+  })
+}
+
 test "a pause lasts with nobody connected" {
   with_broker(() => {
     _ = join("manager", "manager")
