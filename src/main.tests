@@ -139,6 +139,31 @@ test "whatever names the broker starts with, their tokens work" {
   if name is "a-b" | "a_b" | "a.b" | "a'b" | "a&b" | "aéb" { expect has_started }
 }
 
+fn with_managers_token(token: Text, scenario: fn()) {
+  tokens = "\{{json.encode(token).replace("}", `\u007d`)}: \"tempest/manager\"}"
+  scenarios.run(
+    main,
+    settings: ["--listen", "127.0.0.1:8090", "--sheets", "sheets", "CUE_TOKENS={tokens}"],
+    files: [("sheets/tempest.json", tempest)],
+    scenario,
+  )
+}
+
+test "a passphrase is admitted, but only if it matches exactly" {
+  (rest, answer) = each(
+    (" correct horse battery", "OK"),
+    (" correct horse battery\r", "OK"),
+    (" correct horse", "ERR bad_token"),
+    (" correct horse battery now", "ERR bad_token"),
+    (" correct  horse battery", "ERR bad_token"),
+    ("", "ERR join_first"),
+    (" \t ", "ERR join_first"),
+  )
+  with_managers_token("correct horse battery", () => {
+    expect send("manager", "join tempest manager{rest}").last() == answer
+  })
+}
+
 test "a token is never repeated or logged, wherever it's typed" {
   with_crew(() => {
     since = checkpoint()
