@@ -164,6 +164,38 @@ test "a passphrase is admitted, but only if it matches exactly" {
   })
 }
 
+const blanks = [" ", "  ", "\t", "\r", "\u{c}"]
+const token_pieces = ["a", "join", "manager", ":", ",", "\"", "}", "é", "\u{a0}", "\u{b}"]
+
+type Blank = Int where 0 <= it < blanks.size
+type Piece = Int where 0 <= it < blanks.size + token_pieces.size
+
+test "any token on one line is admitted, however the join is spaced, and no near miss is" (
+  pieces: [Piece; 6],
+  gaps: [Blank; 5],
+) {
+  middle = pieces
+    .map(at => if at < blanks.size { blanks[at] } else { token_pieces[at - blanks.size] })
+    .join("")
+  token = "<{middle}>"
+  [a, b, c, d, e] = gaps.map(at => blanks[at]) else panic("there are five")
+  start = "{a}join{b}tempest{c}manager{d}"
+  with_managers_token(token, () => {
+    expect send("manager", "{start}{token}{e}").last() == "OK"
+    for miss in ["{token}{e}x", "x{e}{token}", "<{e}{middle}>", "<{middle}"] {
+      expect send("stranger", "{start}{miss}") == ["ERR bad_token"]
+      close("stranger")
+    }
+  })
+}
+
+test "a join may have 1,024 bytes" {
+  (size, answer) = each((1024, "OK"), (1025, "BYE line_too_long"))
+  start = "join tempest manager "
+  token = "a b".pad_end(size - start.size, 'c')
+  with_managers_token(token, () => { expect send("manager", start + token).last() == answer })
+}
+
 test "a token is never repeated or logged, wherever it's typed" {
   with_crew(() => {
     since = checkpoint()
