@@ -165,27 +165,33 @@ test "a passphrase is admitted, but only if it matches exactly" {
 }
 
 const blanks = [" ", "  ", "\t", "\r", "\u{c}"]
-const token_pieces = ["a", "join", "manager", ":", ",", "\"", "}", "é", "\u{a0}", "\u{b}"]
+const token_pieces = [" ", "  ", "\u{a0}", "a", "join", "manager", ":", ",", "\"", "}", "é"]
 
 type Blank = Int where 0 <= it < blanks.size
-type Piece = Int where 0 <= it < blanks.size + token_pieces.size
+type Piece = Int where 0 <= it < token_pieces.size
 
-test "any token on one line is admitted, however the join is spaced, and no near miss is" (
+test "any token is admitted, however the join is spaced, and no near miss is" (
   pieces: [Piece; 6],
   gaps: [Blank; 5],
 ) {
-  middle = pieces
-    .map(at => if at < blanks.size { blanks[at] } else { token_pieces[at - blanks.size] })
-    .join("")
+  middle = pieces.map(at => token_pieces[at]).join("")
   token = "<{middle}>"
-  [a, b, c, d, e] = gaps.map(at => blanks[at]) else panic("there are five")
-  start = "{a}join{b}tempest{c}manager{d}"
+  gap = gaps.map(at => blanks[at])
+  start = "{gap[0]}join{gap[1]}tempest{gap[2]}manager{gap[3]}"
   with_managers_token(token, () => {
-    expect send("manager", "{start}{token}{e}").last() == "OK"
-    for miss in ["{token}{e}x", "x{e}{token}", "<{e}{middle}>", "<{middle}"] {
+    expect send("manager", "{start}{token}{gap[4]}").last() == "OK"
+    for miss in ["{token}{gap[4]}x", "x{gap[4]}{token}", "<{gap[4]}{middle}>", "<{middle}"] {
       expect send("stranger", "{start}{miss}") == ["ERR bad_token"]
       close("stranger")
     }
+  })
+}
+
+test "the broker doesn't start with a control character in a token" {
+  tokens = shlex.join(["tempest/manager:correct{each("\t", "\r", "\u{b}", "\u{c}")}horse battery"])
+  scenarios.run(main, autostart: false, files: [("sheets/tempest.json", tempest)], () => {
+    broker = run_command("CUE_TOKENS={tokens} --listen 127.0.0.1:8090 --sheets sheets")
+    expect broker.exit_code == 2 and broker.stderr.contains("CUE_TOKENS")
   })
 }
 

@@ -16,9 +16,14 @@ pub fn Join.token_name(self) -> Text {
   }
 }
 
+// The token is everything after the role, so it can have white space inside it.
 pub fn parse_join(line: [u8]) -> Join? {
-  ["join", production, role, token] = (try line.utf8()).words().list() else return none
-  Join { production, role: try parse_role(role), token }
+  text = try line.utf8()
+  ["join", production, role, _, ..] = text.words().list() else return none
+  var rest = text
+  for word in ["join", production, role] { rest = rest.trim_start()[word.size..] }
+
+  Join { production, role: try parse_role(role), token: rest.trim() }
 }
 
 fn parse_role(name: Str) -> Role? {
