@@ -1,8 +1,5 @@
 # Notes
 
-## Open question
-- Is it acceptable that a short ready, `ready CUE`, is refused after a pause, or when a cue is run again, until its operator has typed one new call number? The broker can't tell an answer to the new standby from one that was still on its way to the old, and counting that would break rules 1 and 12. So it gets `ERR stale_call`, even if the operator has seen the new standby. Cues that need no confirmation are treated the same, since the manager calls those from the board too.
-
 ## Rules that must always hold
 1. A cue that needs confirmation never goes, by hand or after a delay, unless each of its departments has an operator who is ready for this standby.
 2. Once I've disconnected, my ready doesn't count, even if I come back.
@@ -15,7 +12,7 @@
 9. Once my console has been silent for its heartbeat's time, no cue goes on my ready.
 10. A console is never disconnected as silent before its time is up, or without having sent a `heartbeat`.
 11. From `PAUSED` until `RESUMED`, no cue goes in my production, by hand or after a delay, and none of that time counts toward a delay.
-12. No cue goes on a ready that was given before a pause, even one that was still on its way.
+12. No cue goes on an answer to a standby that was given before a pause, even one that was still on its way. This leaves out a ready that's typed ahead of its `STANDBY`.
 13. My short ready only answers for me, and for the cue that it names.
 14. A console that always sends call numbers gets exactly the answers that it got before there was a short ready.
 15. Once my console has been dropped, no signal that was still waiting for it reaches it.
@@ -26,8 +23,8 @@
 - The manager may put any cue on standby, in any scene and even if it has gone before. Only `jump` makes up for skipped cues.
 - A production may have several managers, and a department several operators. Each operator gets all of the department's signals, and can take back only their own ready.
 - A confirmed cue requires every department in it, and one ready operator of each is enough.
-- A short ready gets `stale_call` if a go, a cancel, a jump or a pause has ended an earlier call of that cue while its sender was connected. That lasts until they answer, by its number, a call of any cue that was given out after that ending. Nothing else shows that they've seen it, not even `status` or a refused ready. The other reasons for refusing come first.
-- A short ready that's typed ahead of its `STANDBY` counts if it arrives after the cue is on standby, as one with a guessed call number does.
+- A short ready gets `stale_call` if a go, a cancel, a jump or a pause has ended an earlier call of that cue while its sender was connected, as after a pause or when a cue is run again. The broker can't tell which call it answers, and cues that need no confirmation are treated the same. That lasts until they answer, by its number, a call of any cue that was given out after that ending. Nothing else shows that they've seen it, not even `status` or a refused ready. The other reasons for refusing come first.
+- A short ready that's typed ahead of its `STANDBY` counts if it arrives after the cue is on standby, as one with a guessed call number does, even with a pause in between.
 - A follow-on that lacks its confirmation when it's due is held, and waits for the manager's `go`. A late ready never starts it.
 - A cue that needs no confirmation goes even if a department is absent or isn't ready.
 - A follow-on's delay counts from when its lead really went. Countdowns carry on with no manager connected, unless the show is paused.
@@ -45,6 +42,7 @@
 - It's also disconnected when a write to it has been stuck for 5 seconds, or when it's 1 MB behind, and a go never counts the ready of one that's that far behind. The 1 MB leaves out the longest message that's waiting for it, and what's already being written.
 - A client's commands wait while a write to it does. If that keeps a ready operator from being heard for a tenth of a second or so, they're disconnected as too slow, since they may be taking the ready back.
 - A line that's waiting behind a write hasn't been read, so it doesn't start a heartbeat's time again. A manager isn't silent while their own `go` waits for follow-ons.
+- A heartbeat that's read too late doesn't save its console, even if it arrived in time and the broker was stalled or busy.
 - A heartbeat's MS is written in digits alone, with no sign.
 - A client that's dropped as silent or too slow, or for a line that's too long, loses whatever hadn't reached its machine, since a late go is worse than none. One that closes its own side is still sent what had been written to it.
 - A shutdown begins when the broker notices the signal. A cue that's due just as a stalled broker continues may go first, for all of its departments.
