@@ -29,7 +29,7 @@
 - A cue that needs no confirmation goes even if a department is absent or isn't ready.
 - A follow-on's delay counts from when its lead really went. Countdowns carry on with no manager connected, unless the show is paused.
 - The follow-ons that one `go` leads to keep the order that the sheet's delays add up to, so one may wait for another that's running late, and isn't due until that one has had its turn. Those that are due together go in the sheet's order.
-- While a `go` waits for follow-ons, that manager is sent nothing, and then gets it all as one message. Everyone else is served as usual. If the standby that the `go` was sent for ends meanwhile, the answer is `ERR not_on_standby`, even if the cue has a new one. If the show is paused meanwhile, it's `ERR paused` instead, even if the show has already been resumed.
+- While a `go` waits for follow-ons or for the crew's lines, that manager is sent nothing, and then gets it all as one message. Everyone else is served as usual. If the standby that the `go` was sent for ends meanwhile, the answer is `ERR not_on_standby`, even if the cue has a new one. If the show is paused meanwhile, it's `ERR paused` instead, even if the show has already been resumed.
 - A follow-on can be put on standby before its lead goes, and keeps the readiness that it gathers. `go` starts it early. Canceling it doesn't stop a later go of its lead from starting it, and a lead that goes again restarts its countdown.
 - A jump counts every earlier cue as played, in the sheet's order and including those that need confirmation, and starts none of their follow-ons. Its settings aren't a go, and wait for no ready. The cue that it names isn't played or put on standby, so the manager calls it by hand, even if it's a follow-on.
 - A pause doesn't wait for follow-ons that are due. They freeze with 0 left, and after `resume` all follow-ons keep the order that they would have had with no pause.
@@ -44,7 +44,7 @@
 - A line that's waiting behind a write hasn't been read, so it doesn't start a heartbeat's time again. A manager isn't silent while their own `go` waits for follow-ons.
 - A heartbeat that's read too late doesn't save its console, even if it arrived in time and the broker was stalled or busy.
 - A heartbeat's MS is written in digits alone, with no sign.
-- A client that's dropped as silent or too slow, or for a line that's too long, loses whatever hadn't reached its machine, since a late go is worse than none. One that closes its own side is still sent what had been written to it.
+- A client that's dropped as silent or too slow, or for a line that's too long, loses whatever hadn't reached its machine, since a late go is worse than none. One that closes its own side, or gets `BYE shutting_down`, is still sent what had been written to it.
 - A shutdown begins when the broker notices the signal. A cue that's due just as a stalled broker continues may go first, for all of its departments.
 - A client has 60 seconds from connecting to join, or it's closed with no message. Once it has joined, a line that isn't a command gets an error and leaves the connection open.
 - A token under 16 bytes gets only a warning at startup.
