@@ -15,7 +15,7 @@ const tempest: [u8] = embed "../sheets/tempest.json"
 const token_names = [
   "tempest/manager", "tempest/lights", "tempest/sound", "tempest/scenery",
   "tour/manager", "tour/lights", "tour/sound", "tour/scenery",
-  "tempest/lx", "tempest/pyro", "hamlet/lights",
+  "tempest/lx", "tempest/calls", "tempest/pyro", "hamlet/lights",
 ]
 
 fn token_for(name: Str) -> Text { "the-secret-of-{name}" }
@@ -195,6 +195,20 @@ test "the broker doesn't start with a control character in a token" {
   })
 }
 
+test "a token under 16 bytes works, and gets a warning that doesn't repeat it" {
+  (size, is_warned) = each((15, true), (16, false))
+  token = "open-sesame-now!".first_bytes(size)
+  scenarios.run(main, autostart: false, files: [("sheets/tempest.json", tempest)], () => {
+    broker = scenarios.start_command(
+      "CUE_TOKENS=tempest/manager:{token} --listen 127.0.0.1:8090 --sheets sheets"
+    )
+    expect broker.wait_for_exit(1s) is none
+    expect send("manager", "join tempest manager {token}").last() == "OK"
+    expect broker.stderr().contains("a token under 16 bytes") == is_warned
+    expect not broker.stderr().contains(token)
+  })
+}
+
 test "a join may have 1,024 bytes" {
   (size, answer) = each((1024, "OK"), (1025, "BYE line_too_long"))
   start = "join tempest manager "
@@ -305,6 +319,18 @@ test "neither a long silence nor a typing mistake disconnects the crew" {
   })
 }
 
+test "a client that closes its sending side has its commands carried out and answered" {
+  with_broker(() => {
+    _ = join("sound", "sound")
+    manager = connect()
+    _ = Net.write(manager, "join tempest manager {token_for("tempest/manager")}\nstandby 4\ngo 4\n")
+    Net.shutdown(manager)
+    expect lines_until_closed(manager, Clock.monotonic())
+      == ["CREW lights=0 sound=1 scenery=0", "OK", "STANDBY 4 1", "OK", "GO 4", "OK"]
+    expect receive("sound") == ["STANDBY 4 1 track=thunder", "GO 4 track=thunder"]
+  })
+}
+
 test "a line that's too long ends the connection" {
   with_broker(() => {
     _ = join("lights", "lights")
@@ -405,6 +431,23 @@ test "a cue that needs confirmation waits for each of its departments" {
     expect send("scenery", "ready 2 1") == ["STANDBY 2 1 ship=in", "OK"]
     expect send("manager", "go 2") == ["BOARD 2 ready=sound,scenery waiting=", "GO 2", "OK"]
     expect receive("scenery") == ["GO 2 ship=in"]
+  })
+}
+
+test "a department with no settings can confirm a cue, and a jump sends it a bare SETTINGS" {
+  source = `{"departments": {"calls": {}}, "scenes": [{"name": "a", "cues": [`
+    + `{"name": "1", "set": {"calls": {}}, "confirm": true}]}]}`
+  with_sheet(source, () => {
+    for role in ["calls", "manager"] { _ = join(role, role) }
+
+    _ = send("manager", "standby 1")
+    expect receive("calls") == ["STANDBY 1 1"]
+    expect send("manager", "go 1") == ["ERR not_ready"]
+    expect send("calls", "ready 1") == ["OK"]
+    expect send("manager", "go 1") == ["BOARD 1 ready=calls waiting=", "GO 1", "OK"]
+    expect receive("calls") == ["GO 1"]
+    _ = send("manager", "jump a")
+    expect receive("calls") == ["JUMP a", "SETTINGS"]
   })
 }
 
@@ -1322,6 +1365,27 @@ test "a go doesn't overtake an unready that's behind heartbeats" {
   })
 }
 
+test "a go is refused if its standby ends or there's a pause while it waits for the crew" {
+  (meanwhile, answer) = each(
+    ("cancel 1\nstandby 1\n", "CANCEL 1, STANDBY 1 2, ERR not_on_standby"),
+    ("pause\nresume\n", "PAUSED, STANDBY 1 2, BOARD 1 ready= waiting=lights, RESUMED, ERR paused"),
+  )
+  with_broker(() => {
+    for role in ["lights", "manager"] { _ = join(role, role) }
+
+    _ = join("deputy", "manager")
+    _ = send("manager", "standby 1")
+    _ = receive("deputy")
+    stall(500ms)
+    post("deputy", "heartbeat 5000\n".repeat(100) + meanwhile)
+    post("manager", "go 1\n")
+    wait(600ms)
+    expect receive("manager").join(", ") == answer
+    expect not receive("lights").any(line => line.starts_with("GO "))
+    expect send("manager", "go 1") == ["GO 1", "OK"]
+  })
+}
+
 test "a follow-on doesn't overtake an unready or a pause that's behind a heartbeat" {
   (sender, line, signals) = each(
     ("scenery", "unready 6", "OK, OK, HELD 6"),
@@ -1525,6 +1589,25 @@ test "the manager's status shows each standby and who is ready" {
   })
 }
 
+test "a sheet is only read at startup, and nothing of a show outlasts a restart" {
+  with_crew(() => {
+    _ = send("manager", "jump island\nstandby 4\npause")
+    _ = receive("sound")
+    scenarios.write_file("sheets/tempest.json", tempest.replace("thunder", "rain"))
+    expect send("sound", "status")
+      == ["PAUSED", "SETTINGS track=thunder", "STANDBY 4 2 track=thunder", "OK"]
+
+    send_sigterm()
+    for role in crew { close(role) }
+
+    scenarios.start([])
+    expect join("sound", "sound") == ["OK"]
+    _ = join("manager", "manager")
+    _ = send("manager", "standby 4")
+    expect receive("sound") == ["STANDBY 4 1 track=rain"]
+  })
+}
+
 // ## Two productions
 
 // The second production's connections are "tour-manager", "tour-sound" and "tour-scenery".
@@ -1663,6 +1746,19 @@ test "a go that's completed during a shutdown gets no OK" {
     })
 
     for lines in heard[..3] { expect lines == ["BYE shutting_down"] }
+  })
+}
+
+test "a status that's completed during a shutdown is still answered" {
+  with_crew(() => {
+    _ = send("manager", "standby 4")
+    expect exchange("sound", "sta") == ["STANDBY 4 1 track=thunder"]
+    heard = shut_down(() => {
+      wait(300ms)
+      expect send("sound", "tus") == ["STANDBY 4 1 track=thunder", "OK", "BYE shutting_down"]
+    })
+
+    expect heard[3] == ["BYE shutting_down"]
   })
 }
 
