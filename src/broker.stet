@@ -8,8 +8,10 @@ import ./events { Call, Event, Role }
 import ./protocol
 import ./roll_call { RollCall }
 import ./sheet { Sheet, Word }
-import ./show { ClientId, Refusal, Show, has_nobody_silent, is_silent }
+import ./show { ClientId, Refusal, Show, has_nobody_silent, has_nothing_due, is_silent }
 import ./status
+
+part broker/waiting
 
 const max_backlog = 1 << 20  // A client that falls more bytes behind than this is disconnected.
 const client_needed = tasks.Notify.new()
@@ -26,6 +28,8 @@ pub data Outbox {
 
 // One message doesn't make a client slow, however long it is.
 fn Outbox.backlog(self) -> Int { @text.size - @longest_message }
+
+fn Outbox.count_as_one_message(edit self) { @longest_message = @text.size }
 
 pub type Broker {
   shows: Table<Text, Show> = Table(),  // by production
@@ -117,10 +121,16 @@ pub fn Broker.leave(edit self, edit tx: Tx, production: Str, client: ClientId) {
 pub fn handle_line(production: Str, client: ClientId, line: [u8]) {
   shared_state.change(Shared, (broker, tx) => broker.hear_from(edit tx, production, client))
   if protocol.parse_command(line) is some(command) {
-    run_in_turn(production, client, command)
+    handle_command(production, client, command)
   } else {
     shared_state.change(Shared, (broker, tx) => broker.tell(edit tx, client, "ERR bad_command\n"))
   }
+}
+
+// Only a go has anything to wait for.
+fn handle_command(production: Str, client: ClientId, command: Command) {
+  if command is :go(cue) { return wait_and_go(production, client, cue) }
+  shared_state.change(Shared, (broker, tx) => broker.run_now(edit tx, production, client, command))
 }
 
 // Starts a heartbeat's time again, unless it's already up.
@@ -133,107 +143,39 @@ pub fn Broker.hear_from(edit self, edit tx: Tx, production: Str, client: ClientI
   @shows.at_to_edit(production).hear_from(client, now)
 }
 
-// How a show stood when a go was read. It may change while the go waits for follow-ons.
-pub data WhenRead {
-  call: Call?,  // that of the cue's standby
-  pause_count: Int,
+fn Broker.run_now(edit self, edit tx: Tx, production: Str, client: ClientId, command: Command) {
+  proved require command is not :go(_)
+  claim stays_within(old self, self, production)
+  claim before Broker.run(_, _, _, sender, sent, _) { sender == client and sent == command }
+
+  now = Clock.monotonic()
+  @drop_silent_clients(edit tx, production, now)
+  @run(edit tx, production, client, command, now)
 }
 
-pub data ShuttingDown {}
-
-// Carries out a command. A manager's go comes after the crew's lines that have arrived, and the
-// follow-ons that are due. Once a shutdown has begun, a go fails, and gets no answer.
-fn run_in_turn(production: Str, client: ClientId, command: Command) {
-  when_read: WhenRead? = match command {
-    :go(cue) => shared_state.read(Shared, broker => {
-      show = broker.shows.at(production)
-      WhenRead { call: show.call_of(cue), pause_count: show.pause_count }
-    })
-    else => none
-  }
-
-  loop {
-    if command is :go(_) and is_manager(production, client) {
-      RollCall.report(client, :excused)  // Their own later lines wait behind the go.
-      if not roll_call.wait_for_crew(production) { fail ShuttingDown {} }
-    }
-
-    if command is :go(_) and listener.is_stopping() { fail ShuttingDown {} }
-    progress = shared_state.change(
-      Shared,
-      (broker, tx) => broker.run(edit tx, production, client, command, when_read),
-    )
-
-    // As in the timer, the sleep lets other clients be served between the cues of a long chain.
-    if progress is :done or tasks.sleep(0ms) is not :woke { return }
-  }
-}
-
-fn is_manager(production: Str, client: ClientId) -> Bool {
-  shared_state.read(Shared, broker => broker.shows.at(production).crew.get(client) == :manager)
-}
-
-pub fn possible_objectors(production: Str) -> List<ClientId> {
-  shared_state.read(Shared, broker => broker.shows.at(production).possible_objectors())
-}
-
-// A go is postponed if a follow-on was due, which has gone or been held in its place.
-pub type Progress = done | postponed
-
-// Only a go has `when_read`.
-pub fn Broker.run(
+// Carries out a command and answers it.
+fn Broker.run(
   edit self,
   edit tx: Tx,
   production: Str,
   client: ClientId,
   command: Command,
-  when_read: WhenRead? = none,
-) -> Progress {
+  now: MonotonicTime,
+) {
+  proved require @shows.get(production) is some(show)
+    and has_nobody_silent(show, now)
+    and if command is :go(_) and show.crew.get(client) == :manager { has_nothing_due(show, now) }
   claim stays_within(old self, self, production)
   claim before commands.run(_, sender, sent, _) { sender == client and sent == command }
 
-  now = Clock.monotonic()
-  @drop_silent_clients(edit tx, production, now)
-
-  // A pause ends a go's wait, even if the show has already been resumed. This comes before the test
-  // for slow clients, since the manager has been sent nothing while they waited.
-  if when_read is some(then)
-      and @shows.at(production).pause_count != then.pause_count
-      and @shows.at(production).crew.get(client) == :manager {
-    @tell(edit tx, client, protocol.refusal_line(:paused))
-    return :done
-  }
-
-  if command is :go(_) { @drop_slow_clients(edit tx, production) }
   edit show = @shows.at_to_edit(production)
-  role = show.crew.get(client) else return :done  // It has just been dropped.
-  if role is :manager and command is :go(cue) {
-    if show.next_countdown() is some(next) and next.due <= now {
-      show.end_countdown(now)
-      show.hear_from(client, now)  // It isn't the manager's fault that no more is being read.
-      @announce(edit tx, production)
-
-      // Nothing is written to the manager until the go is answered, so it's all one message.
-      edit outbox = @outboxes.at_to_edit(client)
-      outbox.longest_message = outbox.text.size
-      return :postponed
-    }
-
-    // If the cue went meanwhile, a later follow-on may have put it on standby again.
-    if when_read?.call is some(call) and show.call_of(cue) != call {
-      @tell(edit tx, client, protocol.refusal_line(:not_on_standby))
-      return :done
-    }
-  }
-
+  role = show.crew.get(client) else return  // It has just been dropped.
   report = commands.run(edit show, client, command, now) catch refusal {
-    @tell(edit tx, client, protocol.refusal_line(refusal))
-    return :done
+    return @tell(edit tx, client, protocol.refusal_line(refusal))
   }
 
   @announce(edit tx, production)
   @tell(edit tx, client, protocol.reply_lines(report, role))
-  :done
 }
 
 // Tells a production's crew what has happened since the last call.
@@ -367,14 +309,6 @@ pub fn run_timers(production: Str) {
   tasks.all(() => run_countdowns(production), () => watch_heartbeats(production))
 }
 
-// Starts a production's delayed cues as they fall due, until a shutdown begins.
-fn run_countdowns(production: Str) {
-  while wait_for_deadline(production, show => show.next_countdown()?.due) {
-    if not roll_call.wait_for_crew(production) or listener.is_stopping() { return }
-    shared_state.change(Shared, (broker, tx) => broker.end_countdown(edit tx, production))
-  }
-}
-
 // Drops a production's clients as they fall silent, until it's canceled.
 fn watch_heartbeats(production: Str) {
   while wait_for_deadline(production, show => show.next_heartbeat_deadline()) {
@@ -402,16 +336,6 @@ fn wait_for_deadline(production: Str, deadline_in: pure fn(Show) -> MonotonicTim
   }
 
   false
-}
-
-pub fn Broker.end_countdown(edit self, edit tx: Tx, production: Str) {
-  claim stays_within(old self, self, production)
-
-  now = Clock.monotonic()
-  @drop_silent_clients(edit tx, production, now)
-  @drop_slow_clients(edit tx, production)
-  @shows.at_to_edit(production).end_countdown(now)
-  @announce(edit tx, production)
 }
 
 // ## Outboxes

@@ -12,7 +12,11 @@ fn wide_sheet(setting_count: Size = 100, delay: Duration = 0ms) -> Sheet {
 }
 
 fn Broker.ask(edit self, edit tx: Tx, client: ClientId, command: Command) {
-  expect @run(edit tx, "p", client, command) == :done
+  if command is :go(cue) {
+    expect @try_go(edit tx, "p", client, @read_go("p", cue)) == :done
+  } else {
+    @run_now(edit tx, "p", client, command)
+  }
 }
 
 test "a client that falls too far behind loses its ready at once, and the rest carry on" {
@@ -141,7 +145,7 @@ fn join_manager() -> ClientId {
 
 // Returns what the client has been sent by the time that its last command is answered.
 fn answer_to(client: ClientId, requests: [Command]) -> Text {
-  for command in requests { run_in_turn("p", client, command) }
+  for command in requests { handle_command("p", client, command) }
 
   shared_state.change(Shared, (broker, _) => broker.take_outbox(client)).text
 }
@@ -207,12 +211,12 @@ test "a go that's waiting for follow-ons is refused by a pause, even one that ha
       () => {
         for _ in 0..5 { _ = tasks.sleep(0ms) }
 
-        run_in_turn("p", deputy, :pause)
-        if is_resumed_at_once { run_in_turn("p", deputy, :resume) }
+        handle_command("p", deputy, :pause)
+        if is_resumed_at_once { handle_command("p", deputy, :resume) }
       },
     )
 
-    if not is_resumed_at_once { run_in_turn("p", deputy, :resume) }
+    if not is_resumed_at_once { handle_command("p", deputy, :resume) }
     goes =
       answer_to(deputy, [:go("last")]).lines().filter_map(line => copy try line.strip_prefix("GO "))
     expect goes == names + ["last"]
@@ -247,7 +251,7 @@ test "a ready ends with its heartbeat's time, even if the timer hasn't noticed" 
   } else if each(true, false) {
     broker.end_countdown(edit tx, "p")
   } else {
-    expect broker.run(edit tx, "p", manager, :go("wide")) == :postponed
+    expect broker.try_go(edit tx, "p", manager, broker.read_go("p", "wide")) == :postponed
   }
 
   withdrawal = "BOARD trap ready= waiting=scenery\nCREW scenery=0\n"
@@ -290,7 +294,7 @@ test "a manager isn't silent while their go waits for follow-ons" {
   }
 
   _ = tasks.sleep(400ms)
-  expect broker.run(edit tx, "p", manager, :go("wide")) == :postponed
+  expect broker.try_go(edit tx, "p", manager, broker.read_go("p", "wide")) == :postponed
   _ = tasks.sleep(400ms)
   broker.ask(edit tx, manager, :go("wide"))
   expect broker.take_outbox(manager).text.ends_with("HELD trap\nGO wide\nOK\n")

@@ -56,6 +56,12 @@ pub fn handle_connection(edit connection: listener.Connection, tokens: config.To
     }
   }
 
+  claim before broker.Broker.try_go(_, _, production, client, _) {
+    any broker.Broker.join(_, _, joined, _) returned member {
+      joined == production and member == client
+    }
+  }
+
   // Its heartbeat's time only starts again when a whole line has been read.
   claim before Show.hear_from(_, _, _) { last listener.Connection.read_line_or returned some(_) }
 
