@@ -117,10 +117,10 @@ pub fn Broker.leave(edit self, edit tx: Tx, production: Str, client: ClientId) {
   @announce(edit tx, production)
 }
 
-// Any whole line is a sign of life, even one that's refused.
-pub fn handle_line(production: Str, client: ClientId, line: [u8]) {
+// Any whole line is a sign of life, even one that's refused. `parsed` is none if it's no command.
+pub fn handle_line(production: Str, client: ClientId, parsed: Command?) {
   shared_state.change(Shared, (broker, tx) => broker.hear_from(edit tx, production, client))
-  if protocol.parse_command(line) is some(command) {
+  if parsed is some(command) {
     handle_command(production, client, command)
   } else {
     shared_state.change(Shared, (broker, tx) => broker.tell(edit tx, client, "ERR bad_command\n"))

@@ -3,6 +3,7 @@
 import shared_state
 import ./broker { Shared }
 import ./events { Role }
+import ./protocol
 import ./sheet { Word }
 import ./show { ClientId }
 
@@ -407,7 +408,7 @@ fn Stage.leave(edit self, seat: Int) {
 
 fn Stage.ask(edit self, seat: Int, request: Request) {
   @join(seat)
-  broker.handle_line(@name, @clients[seat], @model.line_for(request))
+  broker.handle_line(@name, @clients[seat], protocol.parse_command(@model.line_for(request)))
   @model.ask(seat, request)
 }
 
@@ -580,7 +581,7 @@ data Answer { request: Request, line: Text, call: Int }
 
 fn Stage.deliver(edit self, seat: Int, answer: Answer) {
   is_current = @model.pending.any(pending => pending.call == answer.call)
-  broker.handle_line(@name, @clients[seat], answer.line)
+  broker.handle_line(@name, @clients[seat], protocol.parse_command(answer.line))
 
   match answer.request {
     :ready(cue, _) => @model.ask(seat, :ready(cue, not is_current))

@@ -3,7 +3,12 @@
 // connection's own task can tell when it has, and it never takes long to answer or be excused.
 import tasks
 import ./broker
+import ./commands { Command }
 import ./show { ClientId }
+
+// How much of one client's burst a cue waits for.
+const max_burst_lines = 250
+const max_burst_time = 100ms
 
 const max_delay_before_repeat = 10ms
 const answered = tasks.Notify.new()
@@ -77,4 +82,36 @@ fn call_roll(production: Str) -> Bool {
   }
 
   true
+}
+
+// ## Floods
+
+// What a client has sent since it was last caught up. `time` is what its own commands and the
+// writes to it have taken, so a broker that's stalled or busy with others doesn't use it up.
+pub type Burst { is_behind: Bool = false, lines: Int = 0, time: Duration = 0ms }
+
+pub fn Burst.new() -> Burst { Burst {} }
+
+// Tells the roll call how the client stands. Catching up ends the burst, and a flood is excused.
+pub fn Burst.report(edit self, client: ClientId, is_behind: Bool) {
+  if is_behind {
+    @is_behind = true
+    RollCall.report(client, if @is_flood() { :excused } else { :behind })
+  } else {
+    self = Burst {}
+    RollCall.report(client, :caught_up)
+  }
+}
+
+fn Burst.is_flood(self) -> Bool { @lines >= max_burst_lines or @time >= max_burst_time }
+
+// A go's time is spent waiting for others, and even the largest show has to get through heartbeats.
+pub fn Burst.add_line(edit self, command: Command?, time: Duration) {
+  @lines += 1
+  if command is not some(:go(_) | :heartbeat(_)) { @time += time }
+}
+
+// A write only counts if it kept a line waiting from its start.
+pub fn Burst.add_write(edit self, time: Duration) {
+  if @is_behind { @time += time }
 }

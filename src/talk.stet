@@ -6,9 +6,9 @@ import tasks
 import server/auth_throttle
 import server/config
 import server/listener
-import ./broker { Shared }
+import ./broker { Shared, ShuttingDown }
 import ./protocol
-import ./roll_call { RollCall }
+import ./roll_call { Burst, RollCall }
 import ./show { ClientId, Show }
 
 const max_line_size = 1024
@@ -19,10 +19,6 @@ const max_silence = 5s
 
 // How long a write may keep a ready operator from being heard.
 const max_unheard = 100ms
-
-// How much of one client's burst a cue waits for.
-const max_burst_lines = 250
-const max_burst_time = 100ms
 
 pub const options: listener.Options = listener.Options {
   files_per_connection: 0,
@@ -85,7 +81,10 @@ pub fn handle_connection(edit connection: listener.Connection, tokens: config.To
     return connection.send(protocol.refusal_line(refusal))
   }
 
-  serve_member(edit connection, Member { production: join.production, client })
+  member = Member { production: join.production, client }
+  serve_member(edit connection, member) catch Dropped(dropped) {
+    hang_up(connection.socket, dropped.goodbye)
+  }
 }
 
 // A pulled cable doesn't close a connection. With the usual settings, its operator's ready would
@@ -103,75 +102,32 @@ fn detect_dead_peer(socket: net.Conn) fails listener.EndReason {
   }
 }
 
-// What a client has sent since it was last caught up. `time` is what its own commands and the
-// writes to it have taken, so a broker that's stalled or busy with others doesn't use it up.
-data Burst { lines: Int = 0, time: Duration = 0ms }
+// ## Serving a member
 
-fn Burst.is_flood(self) -> Bool { @lines >= max_burst_lines or @time >= max_burst_time }
-
-// A go's time is spent waiting for others, and even the largest show has to get through heartbeats.
-fn Burst.add(edit self, line: [u8], time: Duration) {
-  @lines += 1
-  if protocol.parse_command(line) is not some(:go(_) | :heartbeat(_)) { @time += time }
-}
+// The broker has dropped the member, whose connection has to end.
+data Dropped { goodbye: Text }
 
 // Replies go through the outbox too, which keeps them in order with the signals.
 fn serve_member(edit connection: listener.Connection, member: Member) {
-  client = member.client
   connection.idle_timeout = forever  // An operator may have nothing to say for a whole act.
-  RollCall.enter(client)
-  var burst = Burst {}, is_go_cut_short = false
+  RollCall.enter(member.client)
+  var burst = Burst()
   loop {
-    outbox = shared_state.change(Shared, (broker, _) => broker.take_outbox(client))
-    if outbox.is_last { return hang_up(connection.socket, outbox.text) }
-
-    is_behind = has_input(connection.socket, connection.buffered().has('\n'))
-    if is_behind {
-      RollCall.report(client, if burst.is_flood() { :excused } else { :behind })
-    } else {
-      burst = Burst {}
-      RollCall.report(client, :caught_up)
+    empty_outbox(edit connection, member, edit burst)
+    line = next_line(edit connection, member.client) else continue
+    carry_out(member, line, edit burst) catch ShuttingDown(_) {
+      // The go gets no answer, but the follow-ons that it has waited for are yet to be sent.
+      empty_outbox(edit connection, member, edit burst)
+      fail listener.EndReason.draining
     }
-
-    write_time = send_to_member(edit connection, member, outbox.text) catch reason {
-      if is_dropped(client) { continue }
-      fail reason
-    }
-
-    if is_behind { burst.time += write_time }
-
-    // A cue that went before a shutdown has to reach all of its departments, and the read would end
-    // the connection first.
-    if listener.is_stopping() and has_output(client) { continue }
-    connection.mark_idle()
-    if is_go_cut_short { fail listener.EndReason.draining }
-    line = next_line(edit connection, client) else continue
-
-    // The follow-ons that such a go has waited for are yet to be sent.
-    read_at = Clock.monotonic()
-    broker.handle_line(member.production, client, line) catch _ { is_go_cut_short = true }
-    burst.add(line, Clock.monotonic() - read_at)
   }
 }
 
-// Returns none if there's something to send, or a roll call to answer.
-fn next_line(edit connection: listener.Connection, client: ClientId) -> List<u8>? {
-  // During a roll call the read returns at once, so what has arrived has to be in the buffer.
-  if RollCall.is_asked(client)
-      and not connection.buffered().has('\n')
-      and Net.peek(connection.socket) is not :quiet {
-    connection.fill_buffer()
-  }
-
-  connection.read_line_or(
-    max_line_size,
-    broker.client_notify(client),
-    () => has_output(client) or RollCall.is_asked(client),
-  )
-}
-
-fn has_input(socket: net.Conn, has_next_line: Bool) -> Bool {
-  has_next_line or Net.peek(socket) is not :quiet
+fn carry_out(member: Member, line: [u8], edit burst: Burst) {
+  read_at = Clock.monotonic()
+  command = protocol.parse_command(line)
+  broker.handle_line(member.production, member.client, command)
+  burst.add_line(command, Clock.monotonic() - read_at)
 }
 
 fn has_output(client: ClientId) -> Bool {
@@ -182,38 +138,108 @@ fn is_dropped(client: ClientId) -> Bool {
   shared_state.read(Shared, broker => broker.is_dropped(client))
 }
 
+// ## Reading
+
+// What the connection's buffer holds of the next line. Any whole line has arrived, so a cue waits
+// for it. But only a short one is sure to be read, and a reply can only be held back for that.
+type BufferedLine =
+  | unfinished
+  | short
+  | long  // It's at the limit or over it, so reading it may end the connection.
+
+// What a client has sent that hasn't been read. It can be asked while a write has the connection.
+data Input { socket: net.ConnId, line: BufferedLine }
+
+fn Input.of(connection: listener.Connection) -> Input {
+  line: BufferedLine = match connection.buffered().find('\n') {
+    none => :unfinished
+    some(size) if size < max_line_size => :short
+    some(_) => :long
+  }
+
+  Input { socket: connection.socket, line }
+}
+
+// Whether a line may have arrived that hasn't been read.
+fn Input.is_waiting(self) -> Bool { @line is not :unfinished or @may_be_in_socket() }
+
+// The socket can't say whether it holds the end of the line, just more of it, or a close.
+fn Input.may_be_in_socket(self) -> Bool { @line is :unfinished and Net.peek(@socket) is not :quiet }
+
+// Returns none if there's something to send, or a roll call to answer.
+fn next_line(edit connection: listener.Connection, client: ClientId) -> List<u8>? {
+  // During a roll call the read returns at once, so what has arrived has to be in the buffer.
+  if RollCall.is_asked(client) and Input.of(connection).may_be_in_socket() {
+    connection.fill_buffer()
+  }
+
+  connection.read_line_or(
+    max_line_size,
+    broker.client_notify(client),
+    () => has_output(client) or RollCall.is_asked(client),
+  )
+}
+
+// ## Writing
+
+// Sends what's waiting for the member, or fails if they've been dropped. The write may take a
+// while, so any roll call is answered first.
+fn empty_outbox(edit connection: listener.Connection, member: Member, edit burst: Burst) {
+  client = member.client
+  loop {
+    outbox = shared_state.change(Shared, (broker, _) => broker.take_outbox(client))
+    if outbox.is_last { fail Dropped { goodbye: outbox.text } }
+
+    input = Input.of(connection)
+    burst.report(client, is_behind: input.is_waiting())
+    write_time = send_to_member(edit connection, member, input, outbox.text) catch reason {
+      if is_dropped(client) { continue }
+      fail reason
+    }
+
+    burst.add_write(write_time)
+
+    // A cue that went before a shutdown has to reach all of its departments, and the next read
+    // would end the connection first.
+    if not (listener.is_stopping() and has_output(client)) { return connection.mark_idle() }
+  }
+}
+
 // Returns how long the write took. It's given up if the member is dropped meanwhile.
-fn send_to_member(edit connection: listener.Connection, member: Member, text: Str) -> Duration {
-  socket = connection.socket
-  has_next_line = connection.buffered().has('\n')
-  can_read_on = connection.buffered().first_items(max_line_size).has('\n')
+fn send_to_member(
+  edit connection: listener.Connection,
+  member: Member,
+  input: Input,
+  text: Str,
+) -> Duration {
   tasks.cancel_when(
     () => {
       started = Clock.monotonic()
       connection.send(text)
-      if not can_read_on { connection.flush() }  // Or the listener would, with nobody watching.
+
+      // Otherwise the listener would flush it in the next read, with nobody watching.
+      if input.line is not :short { connection.flush() }
       Clock.monotonic() - started
     },
-    () => watch_write(socket, member, has_next_line),
+    () => watch_write(member, input),
   )
 }
 
 // Answers roll calls while a write waits, and returns once the member has been dropped. Nothing is
 // read meanwhile, and what an operator sends may be an unready. So one who is ready is dropped, and
 // the cue doesn't go on their word.
-fn watch_write(socket: net.Conn, member: Member, has_next_line: Bool) {
+fn watch_write(member: Member, input: Input) {
   client = member.client
   var next_check = Clock.monotonic() + max_unheard
   loop {
     is_needed = broker.client_notify(client).wait_until(
       next_check - Clock.monotonic(),
-      () => is_dropped(client)
-        or (RollCall.is_asked(client) and not has_input(socket, has_next_line)),
+      () => is_dropped(client) or (RollCall.is_asked(client) and not input.is_waiting()),
     )
 
     if tasks.is_canceled() or is_dropped(client) { return }
     if not is_needed { next_check = Clock.monotonic() + max_unheard }
-    if not has_input(socket, has_next_line) {
+    if not input.is_waiting() {
       RollCall.report(client, :caught_up)
     } else if not is_needed {
       shared_state.change(
@@ -225,6 +251,8 @@ fn watch_write(socket: net.Conn, member: Member, has_next_line: Bool) {
     }
   }
 }
+
+// ## Saying goodbye
 
 // Ends a dropped client's connection, without waiting. After an ordinary close, the system would
 // keep trying to deliver what was written earlier, and a late go is worse than none. A reset can
