@@ -1,9 +1,9 @@
 // What a client can ask of its show, and who may ask it.
 import ./events { Call, Event }
-import ./sheet { Word }
+import ./sheet { Word, has_place }
 import ./show {
   ClientId, Heartbeat, Refusal, Show, has_no_earlier_ready, has_nobody_silent, has_nothing_due,
-  has_place, is_cleared, is_ready, leaves_others_alone, may_mean_ended_call,
+  is_cleared, is_ready, leaves_others_alone, may_mean_ended_call,
 }
 import ./status
 

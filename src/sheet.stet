@@ -73,7 +73,7 @@ pub fn Sheet.position_of(self, cue: Word) -> Int {
 // ## Playing cues
 
 // The value of one of a department's settings, after these cues have been played in order.
-pub spec fn value_after(opening: Settings, cues: [Cue], department: Word, setting: Word) -> Word? {
+spec fn value_after(opening: Settings, cues: [Cue], department: Word, setting: Word) -> Word? {
   last = cues.last() else return opening.get(setting)
   if last.changes.get(department) is some(changes) and changes.has(setting) {
     changes.get(setting)
@@ -82,18 +82,37 @@ pub spec fn value_after(opening: Settings, cues: [Cue], department: Word, settin
   }
 }
 
-pub spec fn cues_of(scenes: [Scene]) -> [Cue] { scenes.flat_map(scene => scene.cues) }
+spec fn cues_of(scenes: [Scene]) -> [Cue] { scenes.flat_map(scene => scene.cues) }
 
 // Whether `settings` is exactly what these cues leave: nothing is wrong, missing or extra.
-pub spec fn is_left_by(
-  settings: Settings,
-  opening: Settings,
-  cues: [Cue],
-  department: Word,
-) -> Bool {
+spec fn is_left_by(settings: Settings, opening: Settings, cues: [Cue], department: Word) -> Bool {
   every setting: Word {
     settings.get(setting) == value_after(opening, cues, department, setting)
   }
+}
+
+// The sheet has this scene, and if a cue is named, it's in that scene.
+pub spec fn has_place(plan: Sheet, scene: Word, cue: Word?) -> Bool {
+  position = plan.scenes.find_where(other => other.name == scene) else return false
+  name = cue else return true
+  plan.scenes[position].cues.any(other => other.name == name)
+}
+
+// These are the department's settings just before that place.
+pub spec fn is_right_before(
+  plan: Sheet,
+  scene: Word,
+  cue: Word?,
+  department: Word,
+  settings: Settings,
+) -> Bool {
+  position = plan.scenes.find_where(other => other.name == scene) else return false
+  opening = plan.departments.get(department) else return false
+  earlier_scenes = cues_of(plan.scenes[..position])
+  name = cue else return is_left_by(settings, opening, earlier_scenes, department)
+  own_scene = plan.scenes[position].cues
+  at = own_scene.find_where(other => other.name == name) else return false
+  is_left_by(settings, opening, earlier_scenes + own_scene[..at], department)
 }
 
 // A department's settings once every cue of the first `scene_count` scenes has been played, and

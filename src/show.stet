@@ -1,6 +1,9 @@
 // One production as it runs, and its rules. Nothing here waits or knows about the network.
+import ./endings { Endings }
 import ./events { Call, Event, Role }
-import ./sheet { Cue, Settings, Sheet, Word }
+import ./in_place { InPlace, has_played, put_in_place }
+import ./pending { Standby, Timing, Turn, time_left }
+import ./sheet { Cue, Sheet, Word, has_place, is_right_before }
 
 pub type ClientId = distinct Int
 
@@ -18,74 +21,10 @@ pub type Refusal =
   | paused
   | not_paused
 
-// A sequence is all that one go of the manager's leads to, and is known by that cue's call number.
-// `offset` adds up the sheet's delays since that go. Real times can't put a sequence in order,
-// because each of its cues goes a little late, and that adds up along a chain.
-pub data Turn { sequence: Call, offset: Duration }
-
-pub type Timing =
-  | on_call  // It waits for the manager.
-  | due(MonotonicTime, Turn)  // Another cue has started it, and it goes by itself then.
-  | held  // It lacked its confirmation when it was due, and now waits for the manager.
-
-// A cue that's pending: its departments have been warned, and it has yet to go.
-pub data Standby {
-  cue: Frozen<Cue>,
-  call: Call,
-  endings_before: Int,           // How many calls had ended when this one was given out.
-  ready: Set<ClientId> = Set(),  // The operators who have answered this call.
-  timing: Timing = :on_call,
-}
-
 // A client's promise to send a line at least every `limit`.
 pub data Heartbeat { limit: Duration, last_heard: MonotonicTime }
 
 fn Heartbeat.deadline(self) -> MonotonicTime { @last_heard + @limit }
-
-// A call ends with a go, a cancel, a jump or a pause. These endings are numbered from 1, in the
-// order that the crew is told of them.
-data Endings {
-  count: Int = 0,
-
-  // Each cue's latest, or 0, by its place on the sheet. It's frozen so only an ending copies it.
-  latest: Frozen<List<Int>>,
-}
-
-fn Endings.record(edit self, position: Int) {
-  @count += 1
-  number = @count
-  @latest.edit_value(latest => latest[position] = number)
-}
-
-// Ends the call of each of these standbys.
-fn Endings.record_all(edit self, plan: Sheet, standbys: Map<Word, Standby>) {
-  proved require @latest.size == plan.cues.size
-  claim @latest.size == plan.cues.size and old @count <= @count
-  claim every at, ending in @latest {
-    if standbys.has(plan.cues.entry_list()[at].key) {
-      old @count < ending <= @count
-    } else {
-      ending == (old @latest)[at]
-    }
-  }
-
-  for name, _ in standbys {
-    invariant @latest.size == plan.cues.size and old @count <= @count
-    invariant every at, ending in @latest {
-      if standbys.has(plan.cues.entry_list()[at].key)
-          and not _rest.has(plan.cues.entry_list()[at].key) {
-        old @count < ending <= @count
-      } else {
-        ending == (old @latest)[at]
-      }
-    }
-
-    @record(plan.position_of(name))
-  }
-}
-
-// Settings, by department.
-pub type InPlace = Map<Word, Frozen<Settings>>
 
 pub type Show {
   pub readonly sheet: Frozen<Sheet>,
@@ -341,8 +280,7 @@ pub fn Show.new(take sheet: Sheet) -> Show {
   claim identical(result.sheet, Frozen.of(sheet))
   claim result.standbys.is_empty() and result.settings.is_empty() and result.events.is_empty()
 
-  endings = Endings { latest: Frozen.of(List.filled(sheet.cues.size, 0)) }
-  Show { sheet: Frozen.of(sheet), endings }
+  Show { endings: Endings(sheet), sheet: Frozen.of(sheet) }
 }
 
 pub fn Show.take_events(edit self) -> List<Event> {
@@ -516,42 +454,6 @@ fn Show.pending_for(self, client: ClientId, name: Word) -> read Standby fails Re
   standby
 }
 
-fn Standby.has_ready(self, department: Word, crew: Map<ClientId, Role>) -> Bool {
-  @ready.any(client => crew.get(client) == :operator(department))
-}
-
-fn Standby.may_go(self, crew: Map<ClientId, Role>) -> Bool {
-  not @cue.needs_confirmation or @cue.changes.all((department, _) => @has_ready(department, crew))
-}
-
-pub fn Standby.readiness(self, crew: Map<ClientId, Role>) -> Event {
-  // The board shows a department as ready just when one of its connected operators is.
-  claim result is :readiness(cue, ready)
-    and identical(cue, @cue)
-    and every department, _ in @cue.changes {
-      ready.has(department) == any client in @ready { crew.get(client) == :operator(department) }
-    }
-
-  :readiness(@cue, @cue.changes.keys().filter(department => @has_ready(department, crew)))
-}
-
-// Adds the events that say how this standby stands at `now`.
-pub fn Standby.report(
-  self,
-  edit events: List<Event>,
-  crew: Map<ClientId, Role>,
-  now: MonotonicTime,
-) {
-  events.push(:standby(@cue, @call))
-  match @timing {
-    :on_call => {}
-    :due(due, _) => events.push(:follow(@cue, time_left(due, now)))
-    :held => events.push(:held(@cue))
-  }
-
-  events.push(@readiness(crew))
-}
-
 // ## Calling cues
 
 pub fn Show.stand_by(edit self, name: Word) fails Refusal {
@@ -609,43 +511,6 @@ pub fn Show.go(edit self, name: Word, now: MonotonicTime) fails Refusal {
   @start_follow_ons(cue, turn, now)
 }
 
-spec fn value_in(in_place: InPlace, department: Word, setting: Word) -> Word? {
-  (try in_place.get(department)).get(setting)
-}
-
-spec fn value_once_played(before: InPlace, cue: Cue, department: Word, setting: Word) -> Word? {
-  cue.changes.get(department)?.get(setting) else value_in(before, department, setting)
-}
-
-// The cue's changes have been made, and no others.
-spec fn has_played(before: InPlace, after: InPlace, cue: Cue) -> Bool {
-  every department: Word {
-    every setting: Word {
-      value_in(after, department, setting) == value_once_played(before, cue, department, setting)
-    }
-  }
-}
-
-fn put_in_place(edit in_place: InPlace, cue: Cue) {
-  claim has_played(old in_place, in_place, cue)
-
-  for department, changes in cue.changes {
-    invariant every other: Word {
-      every setting: Word {
-        value_in(in_place, other, setting)
-          == if _rest.has(other) {
-            value_in(old in_place, other, setting)
-          } else {
-            value_once_played(old in_place, cue, other, setting)
-          }
-      }
-    }
-
-    edit current = in_place.get_or_insert(department, Frozen.of(Map()))
-    current.edit_value(settings => sheet.apply(edit settings, changes))
-  }
-}
-
 pub fn Show.cancel(edit self, name: Word) fails Refusal {
   claim succeeds == (old @standbys).has(name)
   claim if fails { identical(self, old self) }
@@ -667,29 +532,6 @@ fn Show.pending(self, name: Word) -> read Standby fails Refusal {
 }
 
 // ## Jumping
-
-// The sheet has this scene, and if a cue is named, it's in that scene.
-pub spec fn has_place(plan: Sheet, scene: Word, cue: Word?) -> Bool {
-  position = plan.scenes.find_where(other => other.name == scene) else return false
-  name = cue else return true
-  plan.scenes[position].cues.any(other => other.name == name)
-}
-
-pub spec fn is_right_before(
-  plan: Sheet,
-  scene: Word,
-  cue: Word?,
-  department: Word,
-  settings: Settings,
-) -> Bool {
-  position = plan.scenes.find_where(other => other.name == scene) else return false
-  opening = plan.departments.get(department) else return false
-  earlier_scenes = sheet.cues_of(plan.scenes[..position])
-  name = cue else return sheet.is_left_by(settings, opening, earlier_scenes, department)
-  own_scene = plan.scenes[position].cues
-  at = own_scene.find_where(other => other.name == name) else return false
-  sheet.is_left_by(settings, opening, earlier_scenes + own_scene[..at], department)
-}
 
 // Moves to just before one of a scene's cues, or if none is named, to the top of the scene.
 pub fn Show.jump(edit self, scene: Word, cue: Word? = none) fails Refusal {
@@ -759,22 +601,12 @@ spec fn due_time(show: Show, name: Word) -> MonotonicTime? {
   }
 }
 
-fn time_left(due: MonotonicTime, now: MonotonicTime) -> Duration { max(due - now, 0ms) }
-
 // Each of the lead's followers is due after its delay, and no other countdown has started or moved.
 spec fn has_started_countdowns(before: Show, after: Show, lead: Cue, now: MonotonicTime) -> Bool {
   every follower, delay in lead.follow_ons { due_time(after, follower) == now + delay }
     and every name, _ in after.standbys {
       lead.follow_ons.has(name) or due_time(after, name) == due_time(before, name)
     }
-}
-
-// A cue that goes when it's due carries on its sequence, and any other begins one.
-fn Standby.turn_at(self, now: MonotonicTime) -> Turn {
-  match @timing {
-    :due(due, turn) if due <= now => turn
-    else => Turn { sequence: @call, offset: 0ms }
-  }
 }
 
 fn Show.start_follow_ons(edit self, lead: Cue, lead_turn: Turn, now: MonotonicTime) {

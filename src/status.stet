@@ -1,7 +1,7 @@
 // How a show stands now, for a client that has just joined or that asks.
 import ./events { Event }
-import ./sheet { Word }
-import ./show { ClientId, Show, is_right_before }
+import ./sheet { Word, is_right_before }
+import ./show { ClientId, Show }
 
 // The events that would bring someone who had heard nothing up to date.
 pub fn of(show: Show, now: MonotonicTime) -> List<Event> {
