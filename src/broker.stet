@@ -3,12 +3,13 @@
 import shared_state { SharedState, Table, Tx, Visitor }
 import tasks
 import server/listener
+import ./clients { ClientId, has_nobody_silent, is_silent }
 import ./commands { Command }
 import ./events { Call, Event, Role }
 import ./protocol
 import ./roll_call { RollCall }
 import ./sheet { Sheet, Word }
-import ./show { ClientId, Refusal, Show, has_nobody_silent, has_nothing_due, is_silent }
+import ./show { Refusal, Show, has_nothing_due }
 import ./status
 
 part broker/waiting
@@ -78,7 +79,7 @@ spec fn stays_within_except(
 }
 
 spec fn role_in(broker: Broker, production: Str, client: ClientId) -> Role? {
-  broker.shows.get(production)?.crew.get(client)
+  broker.shows.get(production)?.crew.get(client)?.role
 }
 
 // ## Changing a show
@@ -86,8 +87,8 @@ spec fn role_in(broker: Broker, production: Str, client: ClientId) -> Role? {
 // Some of the production's heartbeats may have ended, and the rest are as they were.
 spec fn renews_no_heartbeat(before: Broker, after: Broker, production: Str) -> Bool {
   every client: ClientId {
-    if after.shows.get(production)?.heartbeats.get(client) is some(heartbeat) {
-      before.shows.get(production)?.heartbeats.get(client) == heartbeat
+    if after.shows.get(production)?.crew.get(client)?.heartbeat is some(heartbeat) {
+      before.shows.get(production)?.crew.get(client)?.heartbeat == heartbeat
     }
   }
 }
@@ -137,7 +138,8 @@ fn handle_command(production: Str, client: ClientId, command: Command) {
 pub fn Broker.hear_from(edit self, edit tx: Tx, production: Str, client: ClientId) {
   claim stays_within(old self, self, production)
 
-  if not @shows.at(production).heartbeats.has(client) { return }  // An edit would copy the show.
+  // An edit would copy the show.
+  if @shows.at(production).crew.get(client)?.heartbeat is none { return }
   now = Clock.monotonic()
   @drop_silent_clients(edit tx, production, now)
   @shows.at_to_edit(production).hear_from(client, now)
@@ -163,13 +165,16 @@ fn Broker.run(
   now: MonotonicTime,
 ) {
   proved require @shows.get(production) is some(show)
-    and has_nobody_silent(show, now)
-    and if command is :go(_) and show.crew.get(client) == :manager { has_nothing_due(show, now) }
+    and has_nobody_silent(show.crew, now)
+    and if command is :go(_) and show.crew.get(client)?.role == :manager {
+      has_nothing_due(show, now)
+    }
+
   claim stays_within(old self, self, production)
   claim before commands.run(_, sender, sent, _) { sender == client and sent == command }
 
   edit show = @shows.at_to_edit(production)
-  role = show.crew.get(client) else return  // It has just been dropped.
+  role = show.crew.get(client)?.role else return  // It has just been dropped.
   report = commands.run(edit show, client, command, now) catch refusal {
     return @tell(edit tx, client, protocol.refusal_line(refusal))
   }
@@ -208,7 +213,7 @@ fn Broker.deliver(edit self, edit tx: Tx, production: Str, events: [Event]) {
   }
 
   crew = copy @shows.at(production).crew
-  for client, role in crew {
+  for client, member in crew {
     invariant stays_within(old self, self, production)
     invariant every other: ClientId {
       if _rest.has(other) {
@@ -222,7 +227,7 @@ fn Broker.deliver(edit self, edit tx: Tx, production: Str, events: [Event]) {
     if @is_slow(client) {
       @drop_client(edit tx, production, client, :too_slow)
     } else {
-      @tell(edit tx, client, protocol.event_lines(events, role))
+      @tell(edit tx, client, protocol.event_lines(events, member.role))
     }
   }
 }
@@ -264,9 +269,9 @@ pub fn Broker.drop_if_ready(edit self, edit tx: Tx, production: Str, client: Cli
 // The timer may be late, so this comes before each command too.
 fn Broker.drop_silent_clients(edit self, edit tx: Tx, production: Str, now: MonotonicTime) {
   claim stays_within(old self, self, production)
-  claim @shows.get(production) is some(show) and has_nobody_silent(show, now)
+  claim @shows.get(production) is some(show) and has_nobody_silent(show.crew, now)
 
-  while @shows.at(production).first_silent_client(now) is some(client) {
+  while clients.first_silent(@shows.at(production).crew, now) is some(client) {
     invariant stays_within(old self, self, production)
 
     @drop_client(edit tx, production, client, :silent(now))
@@ -281,7 +286,7 @@ type DropReason = too_slow | silent(now: MonotonicTime)
 fn Broker.drop_client(edit self, edit tx: Tx, production: Str, client: ClientId, why: DropReason) {
   // Nobody is dropped as silent before their time is up, or without a heartbeat.
   proved require if why is :silent(now) {
-    @shows.get(production) is some(show) and is_silent(show, client, now)
+    @shows.get(production) is some(show) and is_silent(show.crew, client, now)
   }
 
   claim renews_no_heartbeat(old self, self, production)
@@ -311,7 +316,7 @@ pub fn run_timers(production: Str) {
 
 // Drops a production's clients as they fall silent, until it's canceled.
 fn watch_heartbeats(production: Str) {
-  while wait_for_deadline(production, show => show.next_heartbeat_deadline()) {
+  while wait_for_deadline(production, show => clients.next_heartbeat_deadline(show.crew)) {
     shared_state.change(
       Shared,
       (broker, tx) => broker.drop_silent_clients(edit tx, production, Clock.monotonic()),

@@ -1,9 +1,10 @@
 // What a client can ask of its show, and who may ask it.
+import ./clients { ClientId, Heartbeat, has_nobody_silent, heartbeat_of }
 import ./events { Call, Event }
 import ./sheet { Word, has_place }
 import ./show {
-  ClientId, Heartbeat, Refusal, Show, has_no_earlier_ready, has_nobody_silent, has_nothing_due,
-  is_cleared, is_ready, leaves_others_alone, may_mean_ended_call,
+  Refusal, Show, has_no_earlier_ready, has_nothing_due, is_cleared, is_ready, leaves_others_alone,
+  may_mean_ended_call,
 }
 import ./status
 
@@ -32,14 +33,14 @@ spec fn has_called_nothing(before: Show, after: Show) -> Bool {
 // Returns any events that are for this client alone.
 pub fn run(edit show: Show, client: ClientId, command: Command, now: MonotonicTime) -> List<Event>
     fails Refusal {
-  proved require has_nobody_silent(show, now)
+  proved require has_nobody_silent(show.crew, now)
 
   // A manager's go never overtakes a follow-on that's already due.
-  proved require if command is :go(_) and show.crew.get(client) == :manager {
+  proved require if command is :go(_) and show.crew.get(client)?.role == :manager {
     has_nothing_due(show, now)
   }
 
-  spec role = (old show).crew.get(client)
+  spec role = (old show).crew.get(client)?.role
   claim if fails { identical(show, old show) }
 
   // Only the manager calls cues, only an operator answers, and nobody else is told `not_allowed`.
@@ -123,13 +124,13 @@ pub fn run(edit show: Show, client: ClientId, command: Command, now: MonotonicTi
   // Only a client's own heartbeat sets its limit, and that's never refused.
   claim every other: ClientId {
     if other == client and command is :heartbeat(limit) {
-      succeeds and show.heartbeats.get(other) == Heartbeat { limit, last_heard: now }
+      succeeds and heartbeat_of(show.crew, other) == Heartbeat { limit, last_heard: now }
     } else {
-      show.heartbeats.get(other) == (old show).heartbeats.get(other)
+      heartbeat_of(show.crew, other) == heartbeat_of((old show).crew, other)
     }
   }
 
-  match (show.crew[client], command) {
+  match (show.crew[client].role, command) {
     (:manager, :standby(cue)) => show.stand_by(cue)
     (:manager, :go(cue)) => show.go(cue, now)
     (:manager, :cancel(cue)) => show.cancel(cue)

@@ -2,10 +2,10 @@
 // gets with a plain model. The model calls none of the broker's code.
 import shared_state
 import ./broker { Shared }
+import ./clients { ClientId }
 import ./events { Role }
 import ./protocol
 import ./sheet { Word }
-import ./show { ClientId }
 
 const tick_ms = 500  // The model counts time in ticks.
 const cue_count = 4

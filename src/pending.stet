@@ -1,7 +1,7 @@
 // A cue that's on standby: its call number, who has answered, and what it's waiting for.
-import ./events { Call, Event, Role }
+import ./clients { ClientId, Crew }
+import ./events { Call, Event }
 import ./sheet { Cue, Word }
-import ./show { ClientId }
 
 // A sequence is all that one go of the manager's leads to, and is known by that cue's call number.
 // `offset` adds up the sheet's delays since that go. Real times can't put a sequence in order,
@@ -22,32 +22,28 @@ pub data Standby {
   timing: Timing = :on_call,
 }
 
-fn Standby.has_ready(self, department: Word, crew: Map<ClientId, Role>) -> Bool {
-  @ready.any(client => crew.get(client) == :operator(department))
+fn Standby.has_ready(self, department: Word, crew: Crew) -> Bool {
+  @ready.any(client => crew.get(client)?.role == :operator(department))
 }
 
-pub fn Standby.may_go(self, crew: Map<ClientId, Role>) -> Bool {
+pub fn Standby.may_go(self, crew: Crew) -> Bool {
   not @cue.needs_confirmation or @cue.changes.all((department, _) => @has_ready(department, crew))
 }
 
-pub fn Standby.readiness(self, crew: Map<ClientId, Role>) -> Event {
+pub fn Standby.readiness(self, crew: Crew) -> Event {
   // The board shows a department as ready just when one of its connected operators is.
   claim result is :readiness(cue, ready)
     and identical(cue, @cue)
     and every department, _ in @cue.changes {
-      ready.has(department) == any client in @ready { crew.get(client) == :operator(department) }
+      ready.has(department)
+        == any client in @ready { crew.get(client)?.role == :operator(department) }
     }
 
   :readiness(@cue, @cue.changes.keys().filter(department => @has_ready(department, crew)))
 }
 
 // Adds the events that say how this standby stands at `now`.
-pub fn Standby.report(
-  self,
-  edit events: List<Event>,
-  crew: Map<ClientId, Role>,
-  now: MonotonicTime,
-) {
+pub fn Standby.report(self, edit events: List<Event>, crew: Crew, now: MonotonicTime) {
   events.push(:standby(@cue, @call))
   match @timing {
     :on_call => {}

@@ -3,8 +3,8 @@
 // connection's own task can tell when it has, and it never takes long to answer or be excused.
 import tasks
 import ./broker
+import ./clients { ClientId }
 import ./commands { Command }
-import ./show { ClientId }
 
 // How much of one client's burst a cue waits for.
 const max_burst_lines = 250

@@ -1,11 +1,10 @@
 // One production as it runs, and its rules. Nothing here waits or knows about the network.
+import ./clients { Client, ClientId, Crew, Heartbeat, has_nobody_silent, heartbeat_of, is_silent }
 import ./endings { Endings }
 import ./events { Call, Event, Role }
 import ./in_place { InPlace, has_played, put_in_place }
 import ./pending { Standby, Timing, Turn, time_left }
 import ./sheet { Cue, Sheet, Word, has_place, is_right_before }
-
-pub type ClientId = distinct Int
 
 pub type Refusal =
   | no_such_production
@@ -21,21 +20,14 @@ pub type Refusal =
   | paused
   | not_paused
 
-// A client's promise to send a line at least every `limit`.
-pub data Heartbeat { limit: Duration, last_heard: MonotonicTime }
-
-fn Heartbeat.deadline(self) -> MonotonicTime { @last_heard + @limit }
-
 pub type Show {
   pub readonly sheet: Frozen<Sheet>,
-  pub readonly crew: Map<ClientId, Role> = Map(),     // Everyone who is connected now.
+  pub readonly crew: Crew = Map(),                    // Everyone who is connected now.
   pub readonly standbys: Map<Word, Standby> = Map(),  // By cue, and oldest first.
 
   // What each department has been told to put in place. It starts empty, because a broker that's
   // restarted in the middle of a show mustn't pass off the opening settings as current.
   pub readonly settings: InPlace = Map(),
-
-  pub readonly heartbeats: Map<ClientId, Heartbeat> = Map(),  // Only for those who have sent one.
 
   // While the show is paused, its countdowns stand as they did at this time.
   pub readonly paused_at: MonotonicTime? = none,
@@ -43,9 +35,6 @@ pub type Show {
 
   calls_made: Int = 0,
   endings: Endings,
-
-  // How many of the endings each client is sure to be past. They may not have seen the others yet.
-  endings_passed: Map<ClientId, Int> = Map(),
 
   pub readonly events: List<Event> = [],  // What the crew has yet to be told.
 }
@@ -146,12 +135,14 @@ pub type Show {
   // **Answering.** Only an operator of one of the cue's own departments can be ready for it.
   claim every _, standby in @standbys {
     every client in standby.ready {
-      @crew.get(client) is some(:operator(department)) and standby.cue.changes.has(department)
+      @crew.get(client)?.role is some(:operator(department)) and standby.cue.changes.has(department)
     }
   }
 
   // Nobody's role changes while they're connected.
-  claim every method except [join, leave] { identical(@crew, old @crew) }
+  claim every method except [join, leave] {
+    every client: ClientId { @crew.get(client)?.role == (old @crew).get(client)?.role }
+  }
 
   // Only answering makes someone ready, so a ready never comes back, or carries over to a new call.
   claim every method except [mark_ready] {
@@ -163,8 +154,7 @@ pub type Show {
   // **Short readies.** Every cue and every client has a place in the count of endings.
   claim @endings.latest.size == @sheet.cues.size
   claim every ending in @endings.latest { ending <= @endings.count }
-  claim every client, _ in @crew { @endings_passed.has(client) }
-  claim every _, passed in @endings_passed { passed <= @endings.count }
+  claim every _, client in @crew { client.endings_passed <= @endings.count }
   claim every name, standby in @standbys {
     latest_ending(self, name) <= standby.endings_before <= @endings.count
   }
@@ -197,17 +187,18 @@ pub type Show {
     }
   }
 
-  // **Heartbeats.** One ends with its connection, and only its own client's lines change it.
-  claim every client, _ in @heartbeats { @crew.has(client) }
+  // **Heartbeats.** Only a client's own lines change its heartbeat, until it leaves.
   claim every method except [set_heartbeat, hear_from, leave] {
-    identical(@heartbeats, old @heartbeats)
+    every client: ClientId {
+      heartbeat_of(@crew, client) == heartbeat_of(old @crew, client)
+    }
   }
 
 pub spec fn is_cleared(show: Show, cue: Cue) -> Bool {
   standby = show.standbys.get(cue.name) else return false
   if not identical(standby.cue, Frozen.of(cue)) { return false }
   not cue.needs_confirmation or every department, _ in cue.changes {
-    any client in standby.ready { show.crew.get(client) == :operator(department) }
+    any client in standby.ready { show.crew.get(client)?.role == :operator(department) }
   }
 }
 
@@ -238,7 +229,7 @@ spec fn latest_ending(show: Show, name: Word) -> Int {
 // A short ready from this client could be for a call of this cue that has ended.
 pub spec fn may_mean_ended_call(show: Show, client: ClientId, name: Word) -> Bool {
   show.sheet.cues.has(name)
-    and show.endings_passed.get(client) is some(passed)
+    and show.crew.get(client)?.endings_passed is some(passed)
     and passed < latest_ending(show, name)
 }
 
@@ -263,15 +254,13 @@ spec fn still_needs_newer_calls(before: Show, after: Show, client: ClientId, typ
   }
 }
 
-// Everyone but this client has the same role and heartbeat, and is ready for the same standbys.
+// Everyone but this client is in the crew just as before, and is ready for the same standbys.
 pub spec fn leaves_others_alone(before: Show, after: Show, client: ClientId) -> Bool {
   every other: ClientId {
     if other != client {
-      after.crew.get(other) == before.crew.get(other)
-        and after.heartbeats.get(other) == before.heartbeats.get(other)
-        and every name: Word {
-          after.standbys.get(name)?.ready.has(other) == before.standbys.get(name)?.ready.has(other)
-        }
+      after.crew.get(other) == before.crew.get(other) and every name: Word {
+        after.standbys.get(name)?.ready.has(other) == before.standbys.get(name)?.ready.has(other)
+      }
     }
   }
 }
@@ -293,16 +282,15 @@ pub fn Show.take_events(edit self) -> List<Event> {
 
 pub fn Show.join(edit self, client: ClientId, role: Role) fails Refusal {
   require not @crew.has(client)
-  claim if succeeds { @crew.get(client) == role }
+  claim if succeeds { @crew.get(client)?.role == role }
   claim leaves_others_alone(old self, self, client)
 
   if role is :operator(department) and not @sheet.departments.has(department) {
     fail Refusal.no_such_department
   }
 
-  @crew[client] = role
-  @endings_passed[client] = @endings.count
-  if role is :operator(_) { @events.push(@roll_call()) }
+  @crew[client] = Client { role, endings_passed: @endings.count }
+  if role is :operator(_) { @events.push(clients.headcount(@crew, @sheet)) }
 }
 
 pub fn Show.leave(edit self, client: ClientId) {
@@ -313,63 +301,29 @@ pub fn Show.leave(edit self, client: ClientId) {
     if standby.ready.swap_remove(client) { @events.push(standby.readiness(@crew)) }
   }
 
-  @heartbeats.swap_remove(client)
-  @endings_passed.swap_remove(client)
-  if @crew.swap_remove(client) is some(:operator(_)) { @events.push(@roll_call()) }
-}
-
-pub fn Show.roll_call(self) -> Event {
-  var operators = Map.of(@sheet.departments.keys(), department => (department, 0))
-  for _, role in @crew {
-    if role is :operator(department) { operators.increment(department) }
+  if @crew.swap_remove(client) is some(Client { role: :operator(_), .. }) {
+    @events.push(clients.headcount(@crew, @sheet))
   }
-
-  :crew(operators)
-}
-
-// ## Heartbeats
-
-// The client has sent a heartbeat, and hasn't been heard from for that long.
-pub spec fn is_silent(show: Show, client: ClientId, now: MonotonicTime) -> Bool {
-  show.heartbeats.get(client) is some(heartbeat) and now >= heartbeat.last_heard + heartbeat.limit
-}
-
-pub spec fn has_nobody_silent(show: Show, now: MonotonicTime) -> Bool {
-  every client: ClientId { not is_silent(show, client, now) }
 }
 
 pub fn Show.set_heartbeat(edit self, client: ClientId, limit: Duration, now: MonotonicTime) {
-  proved require @crew.has(client), not is_silent(self, client, now)
+  proved require @crew.has(client), not is_silent(@crew, client, now)
 
-  @heartbeats[client] = Heartbeat { limit, last_heard: now }
+  @crew[client].heartbeat = Heartbeat { limit, last_heard: now }
 }
 
 // Starts the client's time again, if it has a heartbeat.
 pub fn Show.hear_from(edit self, client: ClientId, now: MonotonicTime) {
-  proved require not is_silent(self, client, now)
+  proved require not is_silent(@crew, client, now)
   claim leaves_others_alone(old self, self, client)
-  claim match (old @heartbeats).get(client) {
-    some(before) => @heartbeats.get(client) == Heartbeat { limit: before.limit, last_heard: now }
-    none => not @heartbeats.has(client)
+  claim match heartbeat_of(old @crew, client) {
+    some(before) => heartbeat_of(@crew, client)
+      == Heartbeat { limit: before.limit, last_heard: now }
+    none => heartbeat_of(@crew, client) is none
   }
 
-  if edit @heartbeats.get(client) is some(heartbeat) { heartbeat.last_heard = now }
-}
-
-// Of the clients whose time is up, the one that joined first.
-pub fn Show.first_silent_client(self, now: MonotonicTime) -> ClientId? {
-  claim match result {
-    some(client) => is_silent(self, client, now)
-    none => has_nobody_silent(self, now)
-  }
-
-  silent_clients = @heartbeats.keys().filter(client => @heartbeats[client].deadline() <= now)
-  try silent_clients.min_by(client => Int(client))
-}
-
-// When a heartbeat's time is next up.
-pub fn Show.next_heartbeat_deadline(self) -> MonotonicTime? {
-  @heartbeats.map((_, heartbeat) => heartbeat.deadline()).min()
+  edit sender = @crew.get(client) else return
+  if edit sender.heartbeat is some(heartbeat) { heartbeat.last_heard = now }
 }
 
 // ## Readiness
@@ -399,7 +353,7 @@ pub fn Show.mark_ready(edit self, client: ClientId, name: Word, call: Call?) fai
     some(named) => named != current
 
     // It may have been sent before that ending, and been on its way ever since.
-    none => @endings.latest[@sheet.position_of(name)] > @endings_passed[client]
+    none => @endings.latest[@sheet.position_of(name)] > @crew[client].endings_passed
   }
 
   if is_stale { fail Refusal.stale_call }
@@ -407,7 +361,7 @@ pub fn Show.mark_ready(edit self, client: ClientId, name: Word, call: Call?) fai
 
   // Signals arrive in order, so whoever has read this number has been told of the earlier endings.
   if call is not none {
-    @endings_passed[client] = max(@endings_passed[client], standby.endings_before)
+    @crew[client].endings_passed = max(@crew[client].endings_passed, standby.endings_before)
   }
 
   if standby.ready.add(client) { @events.push(standby.readiness(@crew)) }
@@ -426,8 +380,8 @@ pub fn Show.withdraw_ready(edit self, client: ClientId, name: Word) fails Refusa
 
 // The clients whose next line could stop a cue, who are the managers and whoever is ready for one.
 pub fn Show.possible_objectors(self) -> List<ClientId> {
-  claim every client, role in @crew {
-    if role is :manager { result.has(client) }
+  claim every id, client in @crew {
+    if client.role is :manager { result.has(id) }
   }
 
   claim every _, standby in @standbys {
@@ -443,13 +397,13 @@ pub fn Show.possible_objectors(self) -> List<ClientId> {
     ready.add_all(standby.ready)
   }
 
-  @crew.keys().filter(client => @crew[client] is :manager or ready.has(client))
+  @crew.keys().filter(client => @crew[client].role is :manager or ready.has(client))
 }
 
 // Finds a standby that this client may answer.
 fn Show.pending_for(self, client: ClientId, name: Word) -> read Standby fails Refusal {
   standby = @pending(name)
-  some(:operator(department)) = @crew.get(client) else fail Refusal.not_allowed
+  some(:operator(department)) = @crew.get(client)?.role else fail Refusal.not_allowed
   if not standby.cue.changes.has(department) { fail Refusal.not_your_cue }
   standby
 }
@@ -477,7 +431,7 @@ fn Show.warn(edit self, name: Word) {
 
 pub fn Show.go(edit self, name: Word, now: MonotonicTime) fails Refusal {
   // No cue goes on the ready of a console that has fallen silent.
-  proved require has_nobody_silent(self, now)
+  proved require has_nobody_silent(@crew, now)
 
   // A cue that's cleared to go is never refused, unless the show is paused.
   claim succeeds
@@ -721,7 +675,7 @@ pub fn Show.next_countdown(self) -> Countdown? {
 
 // Ends the next countdown, if it's due. A cue that can't go stays on standby for the manager.
 pub fn Show.end_countdown(edit self, now: MonotonicTime) {
-  proved require has_nobody_silent(self, now)
+  proved require has_nobody_silent(@crew, now)
 
   // A cue goes by itself only if it was counting down, and never early. So a held one never does.
   claim every at in (old @events).size..@events.size {

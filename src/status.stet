@@ -1,7 +1,8 @@
 // How a show stands now, for a client that has just joined or that asks.
+import ./clients { ClientId }
 import ./events { Event }
 import ./sheet { Word, is_right_before }
-import ./show { ClientId, Show }
+import ./show { Show }
 
 // The events that would bring someone who had heard nothing up to date.
 pub fn of(show: Show, now: MonotonicTime) -> List<Event> {
@@ -19,7 +20,7 @@ pub fn of(show: Show, now: MonotonicTime) -> List<Event> {
 
   var events = List<Event>()
   if show.is_paused() { events.push(:paused) }
-  events.push(show.roll_call())
+  events.push(clients.headcount(show.crew, show.sheet))
   for department, settings in show.settings { events.push(:settings(department, settings)) }
 
   for _, standby in show.standbys {

@@ -7,9 +7,10 @@ import server/auth_throttle
 import server/config
 import server/listener
 import ./broker { Shared, ShuttingDown }
+import ./clients { ClientId }
 import ./protocol
 import ./roll_call { Burst, RollCall }
-import ./show { ClientId, Show }
+import ./show { Show }
 
 const max_line_size = 1024
 const time_to_join = 60s

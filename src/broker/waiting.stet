@@ -59,7 +59,7 @@ fn Broker.read_go(self, production: Str, cue: Word) -> WaitingGo {
 }
 
 fn Broker.is_manager(self, production: Str, client: ClientId) -> Bool {
-  @shows.at(production).crew.get(client) == :manager
+  @shows.at(production).crew.get(client)?.role == :manager
 }
 
 // Answers the go, unless a follow-on has to come first.
