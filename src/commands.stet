@@ -22,7 +22,7 @@ pub type Command =
 
 spec fn has_called_nothing(before: Show, after: Show) -> Bool {
   identical(after.settings, before.settings)
-    and after.paused_at == before.paused_at
+    and after.pauses.since == before.pauses.since
     and every at in before.events.size..after.events.size { after.events[at] is :readiness(_, _) }
     and every name: Word {
       after.standbys.get(name)?.call == before.standbys.get(name)?.call
@@ -68,22 +68,22 @@ pub fn run(edit show: Show, client: ClientId, command: Command, now: MonotonicTi
   }
 
   // A manager's pause always leaves the show paused, and only a manager's resume ends that.
-  claim if role == :manager and command is :pause and (old show).paused_at is none {
-    show.paused_at == now and has_no_earlier_ready(old show, show)
+  claim if role == :manager and command is :pause and (old show).pauses.since is none {
+    show.pauses.since == now and has_no_earlier_ready(old show, show)
   } else if role == :manager and command is :resume {
-    show.paused_at is none
+    show.pauses.since is none
   } else {
-    show.paused_at == (old show).paused_at
+    show.pauses.since == (old show).pauses.since
   }
 
   claim (fails :paused)
-    == (role == :manager and command is :go(_) and (old show).paused_at is not none)
+    == (role == :manager and command is :go(_) and (old show).pauses.since is not none)
 
   // Otherwise a manager's go for a cleared cue is accepted. So is the ready of an operator who's in
   // the cue, even during a pause.
   claim if role == :manager
       and command is :go(name)
-      and (old show).paused_at is none
+      and (old show).pauses.since is none
       and (old show).standbys.get(name) is some(standby) {
     succeeds == is_cleared(old show, standby.cue)
   }

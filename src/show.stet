@@ -20,6 +20,14 @@ pub type Refusal =
   | paused
   | not_paused
 
+pub data Pauses {
+  // When the current one began, if the show is paused. Its countdowns stand as they did then.
+  since: MonotonicTime? = none,
+
+  // How many have begun. This shows a waiting go that there's been one, even after it has ended.
+  count: Int = 0,
+}
+
 pub type Show {
   pub readonly sheet: Frozen<Sheet>,
   pub readonly crew: Crew = Map(),                    // Everyone who is connected now.
@@ -29,10 +37,7 @@ pub type Show {
   // restarted in the middle of a show mustn't pass off the opening settings as current.
   pub readonly settings: InPlace = Map(),
 
-  // While the show is paused, its countdowns stand as they did at this time.
-  pub readonly paused_at: MonotonicTime? = none,
-  pub readonly pause_count: Int = 0,
-
+  pub readonly pauses: Pauses = Pauses {},
   calls_made: Int = 0,
   endings: Endings,
 
@@ -110,7 +115,7 @@ pub type Show {
 
   // **Pausing.** While the show is paused, no cue goes, and none becomes held.
   claim every method {
-    if (old @paused_at) is not none {
+    if (old @pauses).since is not none {
       every at in (old @events).size..@events.size { @events[at] is not :go(_) }
         and every name, standby in @standbys {
           if standby.timing is :held { (old @standbys).get(name)?.timing == :held }
@@ -120,7 +125,7 @@ pub type Show {
 
   // Nothing but a pause or a resume starts one or ends it, or tells the crew so.
   claim every method except [pause, resume] {
-    @paused_at == old @paused_at
+    @pauses == old @pauses
       and every at in (old @events).size..@events.size { @events[at] is not :paused | :resumed }
   }
 
@@ -435,7 +440,7 @@ pub fn Show.go(edit self, name: Word, now: MonotonicTime) fails Refusal {
 
   // A cue that's cleared to go is never refused, unless the show is paused.
   claim succeeds
-    == ((old @paused_at) is none
+    == ((old @pauses).since is none
       and (old @standbys).get(name) is some(standby)
       and is_cleared(old self, standby.cue))
   claim if fails { identical(self, old self) }
@@ -458,9 +463,7 @@ pub fn Show.go(edit self, name: Word, now: MonotonicTime) fails Refusal {
   if not standby.may_go(@crew) { fail Refusal.not_ready }
   cue = standby.cue
   turn = standby.turn_at(now)
-  @standbys.retain((other, _) => other != name)
-  @endings.record(@sheet.position_of(name))
-  @events.push(:go(cue))
+  end_standby(edit self, name, :go(cue))
   put_in_place(edit @settings, cue)
   @start_follow_ons(cue, turn, now)
 }
@@ -473,9 +476,18 @@ pub fn Show.cancel(edit self, name: Word) fails Refusal {
   }
 
   cue = @pending(name).cue
-  @standbys.retain((other, _) => other != name)
-  @endings.record(@sheet.position_of(name))
-  @events.push(:cancel(cue))
+  end_standby(edit self, name, :cancel(cue))
+}
+
+// This is only a step of a go or a cancel, which answer for the claims on every method.
+fn end_standby(edit show: Show, name: Word, take signal: Event) {
+  proved require signal is :go(cue) | :cancel(cue)
+    and show.standbys.get(name) is some(standby)
+    and identical(standby.cue, cue)
+
+  show.standbys.retain((other, _) => other != name)
+  show.endings.record(show.sheet.position_of(name))
+  show.events.push(signal)
 }
 
 pub fn Show.call_of(self, name: Word) -> Call? { @standbys.get(name)?.call }
@@ -622,7 +634,7 @@ spec fn has_its_turn(show: Show, name: Word) -> Bool {
 // No follow-on is waiting just for the timer: each has time left, or is behind one that has, or
 // the show is paused.
 pub spec fn has_nothing_due(show: Show, now: MonotonicTime) -> Bool {
-  show.paused_at is not none or every name, standby in show.standbys {
+  show.pauses.since is not none or every name, standby in show.standbys {
     if standby.timing is :due(due, _) { now < due or not has_its_turn(show, name) }
   }
 }
@@ -638,11 +650,11 @@ fn Countdown.is_ahead_of(self, other: Countdown) -> Bool {
 // one that's higher on the sheet. None of them ends during a pause.
 pub fn Show.next_countdown(self) -> Countdown? {
   claim if result is some(next) {
-    @paused_at is none and due_time(self, next.cue) == next.due and has_its_turn(self, next.cue)
+    @pauses.since is none and due_time(self, next.cue) == next.due and has_its_turn(self, next.cue)
   }
 
   claim every name, standby in @standbys {
-    if @paused_at is none and standby.timing is :due(due, _) {
+    if @pauses.since is none and standby.timing is :due(due, _) {
       result is some(next) and (next.due <= due or not has_its_turn(self, name))
     }
   }
@@ -693,9 +705,9 @@ pub fn Show.end_countdown(edit self, now: MonotonicTime) {
 
   // It's never left waiting either. If a countdown whose turn it is has ended, a cue goes or is
   // held, unless the show is paused.
-  claim if (old @paused_at) is not none { identical(self, old self) }
+  claim if (old @pauses).since is not none { identical(self, old self) }
   claim every name, standby in old @standbys {
-    if (old @paused_at) is none
+    if (old @pauses).since is none
         and standby.timing is :due(due, _)
         and due <= now
         and has_its_turn(old self, name) {
@@ -726,7 +738,7 @@ pub fn Show.end_countdown(edit self, now: MonotonicTime) {
 
 // ## Pausing
 
-pub fn Show.is_paused(self) -> Bool { @paused_at is not none }
+pub fn Show.is_paused(self) -> Bool { @pauses.since is not none }
 
 // Nobody is ready, and each pending cue has a call number that hadn't been given out before.
 pub spec fn has_no_earlier_ready(before: Show, after: Show) -> Bool {
@@ -736,8 +748,8 @@ pub spec fn has_no_earlier_ready(before: Show, after: Show) -> Bool {
 }
 
 pub fn Show.pause(edit self, now: MonotonicTime) {
-  claim if (old @paused_at) is none {
-    @paused_at == now
+  claim if (old @pauses).since is none {
+    @pauses.since == now
       and @events.get((old @events).size) is some(:paused)
       and has_no_earlier_ready(old self, self)
   } else {
@@ -752,8 +764,7 @@ pub fn Show.pause(edit self, now: MonotonicTime) {
   }
 
   if @is_paused() { return }
-  @paused_at = now
-  @pause_count += 1
+  @pauses = Pauses { since: now, count: @pauses.count + 1 }
   @events.push(:paused)
 
   // The endings and the new call numbers rule out any ready that's still on its way.
@@ -789,17 +800,17 @@ spec fn runs_on(
 }
 
 pub fn Show.resume(edit self, now: MonotonicTime) fails Refusal {
-  claim succeeds == ((old @paused_at) is not none)
+  claim succeeds == ((old @pauses).since is not none)
   claim if fails { identical(self, old self) }
   claim if succeeds {
-    @paused_at is none and @events.get((old @events).size) is some(:resumed)
+    @pauses.since is none and @events.get((old @events).size) is some(:resumed)
   }
 
   claim every at in (old @events).size + 1..@events.size { @events[at] is :follow(_, _) }
 
   // Each standby keeps its call number and its readies, and none of the pause counts toward a
   // delay.
-  claim if (old @paused_at) is some(since) {
+  claim if (old @pauses).since is some(since) {
     every name, before in old @standbys {
       @standbys.get(name) is some(after)
         and after.call == before.call
@@ -810,7 +821,7 @@ pub fn Show.resume(edit self, now: MonotonicTime) fails Refusal {
 
   // So no countdown loses or gains any time, short of the ends of the clock's range.
   claim every name: Word {
-    if (old @paused_at) is some(since)
+    if (old @pauses).since is some(since)
         and due_time(old self, name) is some(before)
         and due_time(self, name) is some(after)
         and MonotonicTime.distant_past() < after < MonotonicTime.distant_future() {
@@ -818,8 +829,8 @@ pub fn Show.resume(edit self, now: MonotonicTime) fails Refusal {
     }
   }
 
-  paused_at = @paused_at else fail Refusal.not_paused
-  @paused_at = none
+  paused_at = @pauses.since else fail Refusal.not_paused
+  @pauses.since = none
   @events.push(:resumed)
   for _, edit standby in @standbys {
     :due(due, turn) = standby.timing else continue

@@ -7,7 +7,7 @@ import ./show { Show }
 // The events that would bring someone who had heard nothing up to date.
 pub fn of(show: Show, now: MonotonicTime) -> List<Event> {
   claim every event in result { event is not :go(_) }
-  claim (result.first() is some(:paused)) == (show.paused_at is not none)
+  claim (result.first() is some(:paused)) == (show.pauses.since is not none)
 
   // They give all of the settings that the show keeps, and no others.
   claim every department, _ in show.settings {
@@ -24,7 +24,7 @@ pub fn of(show: Show, now: MonotonicTime) -> List<Event> {
   for department, settings in show.settings { events.push(:settings(department, settings)) }
 
   for _, standby in show.standbys {
-    standby.report(edit events, show.crew, show.paused_at else now)
+    standby.report(edit events, show.crew, show.pauses.since else now)
   }
 
   events

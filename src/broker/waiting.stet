@@ -55,7 +55,7 @@ fn wait_and_go(production: Str, client: ClientId, cue: Word) fails ShuttingDown 
 
 fn Broker.read_go(self, production: Str, cue: Word) -> WaitingGo {
   show = @shows.at(production)
-  WaitingGo { cue, call: show.call_of(cue), pause_count: show.pause_count }
+  WaitingGo { cue, call: show.call_of(cue), pause_count: show.pauses.count }
 }
 
 fn Broker.is_manager(self, production: Str, client: ClientId) -> Bool {
@@ -78,7 +78,7 @@ fn Broker.try_go(
 
   // This comes before the test for slow clients, since the manager has been sent nothing while they
   // waited.
-  if @is_manager(production, client) and @shows.at(production).pause_count != go.pause_count {
+  if @is_manager(production, client) and @shows.at(production).pauses.count != go.pause_count {
     @tell(edit tx, client, protocol.refusal_line(:paused))
     return :done
   }
