@@ -51,6 +51,11 @@ pub fn first_silent(crew: Crew, now: MonotonicTime) -> ClientId? {
 
   var first: ClientId? = none
   for id, client in crew {
+    invariant match first {
+      some(found) => is_silent(crew, found, now)
+      none => every other: ClientId { _rest.has(other) or not is_silent(crew, other, now) }
+    }
+
     if client.heartbeat is some(heartbeat) and heartbeat.deadline() <= now {
       if first is not some(other) or Int(id) < Int(other) { first = id }
     }
