@@ -23,8 +23,8 @@ pub shared port Shared = SharedState<Broker>
 // What a client has yet to be sent.
 pub data Outbox {
   text: Text = "",
-  longest_message: Size = 0,  // The most bytes of `text` that were added at once.
-  is_last: Bool = false,      // The connection ends after this.
+  longest_message: Size = 0,  // The size of the longest one in `text`.
+  is_dropped: Bool = false,   // If so, `text` is just the goodbye, and nothing is added to it.
 }
 
 // One message doesn't make a client slow, however long it is.
@@ -118,7 +118,7 @@ pub fn Broker.leave(edit self, edit tx: Tx, production: Str, client: ClientId) {
   @announce(edit tx, production)
 }
 
-// Any whole line is a sign of life, even one that's refused. `parsed` is none if it's no command.
+// Any whole line is a sign of life, even one that's refused. `parsed` is none for a bad command.
 pub fn handle_line(production: Str, client: ClientId, parsed: Command?) {
   shared_state.change(Shared, (broker, tx) => broker.hear_from(edit tx, production, client))
   if parsed is some(command) {
@@ -138,13 +138,14 @@ fn handle_command(production: Str, client: ClientId, command: Command) {
 pub fn Broker.hear_from(edit self, edit tx: Tx, production: Str, client: ClientId) {
   claim stays_within(old self, self, production)
 
-  // An edit would copy the show.
+  // With no heartbeat there's nothing to do, and an edit would copy the show.
   if @shows.at(production).crew.get(client)?.heartbeat is none { return }
   now = Clock.monotonic()
   @drop_silent_clients(edit tx, production, now)
   @shows.at_to_edit(production).hear_from(client, now)
 }
 
+// Runs any command but a go.
 fn Broker.run_now(edit self, edit tx: Tx, production: Str, client: ClientId, command: Command) {
   proved require command is not :go(_)
   claim stays_within(old self, self, production)
@@ -234,14 +235,14 @@ fn Broker.deliver(edit self, edit tx: Tx, production: Str, events: [Event]) {
 
 spec fn has_been_told(before: Broker, after: Broker, client: ClientId, lines: Str) -> Bool {
   was = before.outboxes.get(client) else return true
-  was.is_last
+  was.is_dropped
     or was.text.size - was.longest_message > max_backlog
     or (after.outboxes.get(client) is some(now) and now.text.bytes == was.text.bytes + lines.bytes)
 }
 
 fn Broker.is_slow(self, client: ClientId) -> Bool { @outboxes.at(client).backlog() > max_backlog }
 
-// This comes before a go, which mustn't count the ready of an operator who won't be sent it.
+// This comes before each cue, which mustn't count the ready of an operator who won't be sent it.
 fn Broker.drop_slow_clients(edit self, edit tx: Tx, production: Str) {
   claim stays_within(old self, self, production)
   claim renews_no_heartbeat(old self, self, production)
@@ -257,7 +258,7 @@ fn Broker.drop_slow_clients(edit self, edit tx: Tx, production: Str) {
   @announce(edit tx, production)
 }
 
-// For a client whose commands are waiting behind a write to it.
+// Drops a client whose lines are stuck behind a write to it, if it's ready for any cue.
 pub fn Broker.drop_if_ready(edit self, edit tx: Tx, production: Str, client: ClientId) {
   claim stays_within(old self, self, production)
 
@@ -266,7 +267,7 @@ pub fn Broker.drop_if_ready(edit self, edit tx: Tx, production: Str, client: Cli
   @announce(edit tx, production)
 }
 
-// The timer may be late, so this comes before each command too.
+// The timer may be late, so this comes before each command and each cue too.
 fn Broker.drop_silent_clients(edit self, edit tx: Tx, production: Str, now: MonotonicTime) {
   claim stays_within(old self, self, production)
   claim @shows.get(production) is some(show) and has_nobody_silent(show.crew, now)
@@ -304,7 +305,7 @@ fn Broker.drop_client(edit self, edit tx: Tx, production: Str, client: ClientId,
     :silent(_) => "BYE silent\n"
   }
 
-  @outboxes.put(client, Outbox { text, is_last: true })
+  @outboxes.put(client, Outbox { text, is_dropped: true })
   tx.wake_all(client_notify(client))
 }
 
@@ -350,25 +351,25 @@ pub fn Broker.tell(edit self, edit tx: Tx, client: ClientId, lines: Str) {
     other == client or identical(@outboxes.get(other), (old @outboxes).get(other))
   }
 
-  claim if (old @outboxes).get(client) is some(before) and not before.is_last {
+  claim if (old @outboxes).get(client) is some(before) and not before.is_dropped {
     @outboxes.get(client) is some(after)
       and after.text.bytes == before.text.bytes + lines.bytes
-      and not after.is_last
+      and not after.is_dropped
   }
 
-  if lines.is_empty() or @outboxes.at(client).is_last { return }
+  if lines.is_empty() or @outboxes.at(client).is_dropped { return }
   edit outbox = @outboxes.at_to_edit(client)
   outbox.text.add(lines)
   outbox.longest_message = max(outbox.longest_message, lines.size)
   tx.wake_all(client_notify(client))
 }
 
-// Wakes a client's task, when it has something to be sent or a roll call to answer.
+// Wakes a client's task, when it has something to send or a roll call to answer, or is dropped.
 pub fn client_notify(client: ClientId) -> tasks.Notify { client_needed.derive(Int(client)) }
 
 pub fn Broker.has_output(self, client: ClientId) -> Bool { @outboxes.at(client).text != "" }
 
-pub fn Broker.is_dropped(self, client: ClientId) -> Bool { @outboxes.at(client).is_last }
+pub fn Broker.is_dropped(self, client: ClientId) -> Bool { @outboxes.at(client).is_dropped }
 
 pub fn Broker.take_outbox(edit self, client: ClientId) -> Outbox {
   replace(edit @outboxes.at_to_edit(client), Outbox {})

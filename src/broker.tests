@@ -40,7 +40,7 @@ test "a client that falls too far behind loses its ready at once, and the rest c
   broker.ask(edit tx, slow, :ready("trap", events.Call(1)))
   broker.ask(edit tx, manager, :go("trap"))
   expect broker.take_outbox(manager).text == "ERR not_ready\n"
-  expect broker.take_outbox(slow) == Outbox { text: "BYE too_slow\n", is_last: true }
+  expect broker.take_outbox(slow) == Outbox { text: "BYE too_slow\n", is_dropped: true }
 
   broker.leave(edit tx, "p", slow)
   expect not broker.has_output(manager)
@@ -83,7 +83,7 @@ test "a long report doesn't get a client dropped as it joins" {
   broker.ask(edit tx, manager, :jump("a", none))
   latecomer = broker.join(edit tx, "p", :operator("scenery"))
   outbox = broker.take_outbox(latecomer)
-  expect not outbox.is_last
+  expect not outbox.is_dropped
   expect outbox.text.size > 1 << 20 and outbox.text.ends_with("\nOK\n")
 }
 
@@ -95,7 +95,7 @@ test "a jump's long settings don't get an operator dropped by the next signal" {
   broker.ask(edit tx, manager, :jump("a", none))
   _ = broker.join(edit tx, "p", :operator("scenery"))
   outbox = broker.take_outbox(operator)
-  expect not outbox.is_last
+  expect not outbox.is_dropped
   expect outbox.text.size > 1 << 20 and outbox.text.starts_with("OK\nJUMP a\nSETTINGS ")
 }
 
@@ -119,7 +119,7 @@ test "no one message, however long, gets an operator dropped" {
   _ = broker.join(edit tx, "p", :operator("scenery"))
 
   outbox = broker.take_outbox(operator)
-  expect not outbox.is_last
+  expect not outbox.is_dropped
   expect outbox.text.size > 200 * setting_count
 }
 
@@ -262,7 +262,7 @@ test "a ready ends with its heartbeat's time, even if the timer hasn't noticed" 
     (false, false) => "{withdrawal}HELD trap\n"
   }
 
-  expect broker.take_outbox(operator).is_last == not is_in_time
+  expect broker.take_outbox(operator).is_dropped == not is_in_time
 }
 
 test "a line that's read too late doesn't save a console, and a colleague's ready still counts" {
@@ -278,7 +278,7 @@ test "a line that's read too late doesn't save a console, and a colleague's read
   _ = tasks.sleep(1ms)
   broker.hear_from(edit tx, "p", late)
   broker.ask(edit tx, late, :heartbeat(60s))
-  expect broker.take_outbox(late) == Outbox { text: "BYE silent\n", is_last: true }
+  expect broker.take_outbox(late) == Outbox { text: "BYE silent\n", is_dropped: true }
 
   broker.ask(edit tx, manager, :go("trap"))
   expect broker.take_outbox(manager).text

@@ -20,6 +20,7 @@ pub type Command =
   | status
   | heartbeat(limit: Duration)
 
+// No cue, setting or pause has changed, and the only signals are boards.
 spec fn has_called_nothing(before: Show, after: Show) -> Bool {
   identical(after.settings, before.settings)
     and after.pauses.since == before.pauses.since
@@ -79,8 +80,8 @@ pub fn run(edit show: Show, client: ClientId, command: Command, now: MonotonicTi
   claim (fails :paused)
     == (role == :manager and command is :go(_) and (old show).pauses.since is not none)
 
-  // Otherwise a manager's go for a cleared cue is accepted. So is the ready of an operator who's in
-  // the cue, even during a pause.
+  // Outside a pause, a manager's go for a cleared cue is accepted. So is the ready of an operator
+  // who's in the cue, even during a pause.
   claim if role == :manager
       and command is :go(name)
       and (old show).pauses.since is none

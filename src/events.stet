@@ -3,9 +3,9 @@ import ./sheet { Cue, Settings, Word }
 
 pub type Role = manager | operator(department: Word)
 
-// Each standby gets a new call number, which a ready has to repeat if it could be taken for an
-// earlier one. So a ready that's still on its way when a standby is withdrawn can't count for the
-// next one.
+// Each standby gets a new call number, and gets another at each pause. A ready has to repeat it if
+// it could be meant for an earlier call, so one that's still on its way when a call ends can't
+// count for the next.
 pub type Call = distinct Int
 
 pub type Event =

@@ -444,8 +444,8 @@ fn Stage.compare(edit self) {
   for seat, client in copy @clients {
     outbox = shared_state.change(Shared, (broker, _) => broker.take_outbox(client))
     expect outbox.text == replace(edit @model.heard[seat], "")
-    expect outbox.is_last == not @model.is_connected[seat]
-    if outbox.is_last { @leave(seat) }
+    expect outbox.is_dropped == not @model.is_connected[seat]
+    if outbox.is_dropped { @leave(seat) }
   }
 }
 

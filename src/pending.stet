@@ -3,9 +3,10 @@ import ./clients { ClientId, Crew }
 import ./events { Call, Event }
 import ./sheet { Cue, Word }
 
-// A sequence is all that one go of the manager's leads to, and is known by that cue's call number.
-// `offset` adds up the sheet's delays since that go. Real times can't put a sequence in order,
-// because each of its cues goes a little late, and that adds up along a chain.
+// A follow-on's place in its sequence, which is all that one go of the manager's leads to, and is
+// known by that cue's call number. `offset` adds up the sheet's delays since that go. Real times
+// can't put a sequence in order, because each of its cues goes a little late, and that adds up
+// along a chain.
 pub data Turn { sequence: Call, offset: Duration }
 
 pub type Timing =
@@ -18,7 +19,7 @@ pub data Standby {
   cue: Frozen<Cue>,
   call: Call,
   endings_before: Int,           // How many calls had ended when this one was given out.
-  ready: Set<ClientId> = Set(),  // The operators who have answered this call.
+  ready: Set<ClientId> = Set(),  // The operators who are ready for this call now.
   timing: Timing = :on_call,
 }
 

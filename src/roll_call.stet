@@ -16,7 +16,7 @@ const answered = tasks.Notify.new()
 pub type Standing =
   | caught_up  // Every whole line that has arrived has been carried out.
   | behind
-  | excused  // It's behind, and no cue may wait for it.
+  | excused  // No cue may wait for it, as it's flooding, stuck in a write or in a go of its own.
 
 // Roll calls are numbered from 1.
 data Entry { last_answered: Int = 0, is_asked: Bool = false, is_excused: Bool = false }
@@ -50,7 +50,8 @@ pub fn Roll.begin(edit self) -> Int {
   @calls_made
 }
 
-// Wakes those of the clients who have yet to answer this roll call, and returns whether any has.
+// Wakes those of the clients who have yet to answer this roll call, and returns whether there are
+// any. One who is excused isn't asked.
 pub fn Roll.ask(edit self, clients: [ClientId], number: Int) -> Bool {
   var is_waiting = false
   for client in clients {
@@ -105,7 +106,8 @@ pub fn Burst.report(edit self, client: ClientId, is_behind: Bool) {
 
 fn Burst.is_flood(self) -> Bool { @lines >= max_burst_lines or @time >= max_burst_time }
 
-// A go's time is spent waiting for others, and even the largest show has to get through heartbeats.
+// Every line counts, but not the time of a go or a heartbeat. A go's is spent waiting for others,
+// and in the largest show, heartbeats alone would use it up ahead of an unready.
 pub fn Burst.add_line(edit self, command: Command?, time: Duration) {
   @lines += 1
   if command is not some(:go(_) | :heartbeat(_)) { @time += time }

@@ -152,7 +152,7 @@ pub type Show {
     }
   }
 
-  // **Short readies.** Every cue and every client has a place in the count of endings.
+  // **Short readies.** Every cue, client and standby has a place in the count of endings.
   claim @endings.latest.size == @sheet.cues.size
   claim every ending in @endings.latest { ending <= @endings.count }
   claim every _, client in @crew { client.endings_passed <= @endings.count }
@@ -195,6 +195,7 @@ pub type Show {
     }
   }
 
+// The cue is on standby, with any confirmation that it needs.
 pub spec fn is_cleared(show: Show, cue: Cue) -> Bool {
   standby = show.standbys.get(cue.name) else return false
   if not identical(standby.cue, Frozen.of(cue)) { return false }
@@ -360,7 +361,8 @@ pub fn Show.cancel(edit self, name: Word) fails Refusal {
   end_standby(edit self, name, :cancel(cue))
 }
 
-// This is only a step of a go or a cancel, which answer for the claims on every method.
+// The step that a go and a cancel share. It isn't a method, so that the claim about which methods
+// may signal a go needs no exception for it.
 fn end_standby(edit show: Show, name: Word, take signal: Event) {
   proved require signal is :go(cue) | :cancel(cue)
     and show.standbys.get(name) is some(standby)

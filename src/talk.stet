@@ -15,15 +15,16 @@ import ./show { Show }
 const max_line_size = 1024
 const time_to_join = 60s
 
-// How long a client's machine may be unresponsive before it counts as disconnected.
-const max_silence = 5s
+// How long a client's machine may acknowledge nothing, or a write to it be stuck, before it counts
+// as disconnected. This applies with a heartbeat or without.
+const max_unresponsive = 5s
 
 // How long a write may keep a ready operator from being heard.
 const max_unheard = 100ms
 
 pub const options: listener.Options = listener.Options {
   files_per_connection: 0,
-  write_timeout: max_silence,
+  write_timeout: max_unresponsive,
   shutdown_timeout: 4s,
 }
 
@@ -46,7 +47,7 @@ pub fn handle_connection(edit connection: listener.Connection, tokens: config.To
     }
   }
 
-  // Its commands are only run as the client that it joined as, and in that production.
+  // Its commands and goes are only run as the client that it joined as, and in that production.
   claim before broker.Broker.run(_, _, production, client, _) {
     any broker.Broker.join(_, _, joined, _) returned member {
       joined == production and member == client
@@ -94,7 +95,7 @@ fn detect_dead_peer(socket: net.Conn) fails listener.EndReason {
   for (option, time) in [
     (sockets.SocketOption.keepalive_idle, 1s),
     (sockets.SocketOption.keepalive_interval, 1s),
-    (sockets.SocketOption.user_timeout, max_silence),
+    (sockets.SocketOption.user_timeout, max_unresponsive),
   ] {
     if Sockets.set_option(socket, option, :time(time)) is :failed(why) {
       Log.line("can't set {option.name} on a connection: {why}")
@@ -141,14 +142,16 @@ fn is_dropped(client: ClientId) -> Bool {
 
 // ## Reading
 
-// What the connection's buffer holds of the next line. Any whole line has arrived, so a cue waits
-// for it. But only a short one is sure to be read, and a reply can only be held back for that.
+// What the connection's buffer holds of the next line. A whole line of any length has arrived, so a
+// cue waits for it. But only a short one is sure to be read and answered, so only then may the
+// listener hold a reply back to send with the next.
 type BufferedLine =
   | unfinished
   | short
   | long  // It's at the limit or over it, so reading it may end the connection.
 
-// What a client has sent that hasn't been read. It can be asked while a write has the connection.
+// What a client has sent that hasn't been read. It's apart from the connection so that it can be
+// checked during a write.
 data Input { socket: net.ConnId, line: BufferedLine }
 
 fn Input.of(connection: listener.Connection) -> Input {
@@ -189,7 +192,7 @@ fn empty_outbox(edit connection: listener.Connection, member: Member, edit burst
   client = member.client
   loop {
     outbox = shared_state.change(Shared, (broker, _) => broker.take_outbox(client))
-    if outbox.is_last { fail Dropped { goodbye: outbox.text } }
+    if outbox.is_dropped { fail Dropped { goodbye: outbox.text } }
 
     input = Input.of(connection)
     burst.report(client, is_behind: input.is_waiting())
@@ -218,7 +221,7 @@ fn send_to_member(
       started = Clock.monotonic()
       connection.send(text)
 
-      // Otherwise the listener would flush it in the next read, with nobody watching.
+      // Otherwise the listener would flush it later, with nobody watching the write.
       if input.line is not :short { connection.flush() }
       Clock.monotonic() - started
     },
@@ -233,16 +236,16 @@ fn watch_write(member: Member, input: Input) {
   client = member.client
   var next_check = Clock.monotonic() + max_unheard
   loop {
-    is_needed = broker.client_notify(client).wait_until(
+    is_woken_early = broker.client_notify(client).wait_until(
       next_check - Clock.monotonic(),
       () => is_dropped(client) or (RollCall.is_asked(client) and not input.is_waiting()),
     )
 
     if tasks.is_canceled() or is_dropped(client) { return }
-    if not is_needed { next_check = Clock.monotonic() + max_unheard }
+    if not is_woken_early { next_check = Clock.monotonic() + max_unheard }
     if not input.is_waiting() {
       RollCall.report(client, :caught_up)
-    } else if not is_needed {
+    } else if not is_woken_early {
       shared_state.change(
         Shared,
         (broker, tx) => broker.drop_if_ready(edit tx, member.production, client),

@@ -25,7 +25,8 @@ pub fn possible_objectors(production: Str) -> List<ClientId> {
 // A go that fails with this gets no answer.
 pub data ShuttingDown {}
 
-// A go that has been read, and how its show stood then.
+// A go, and how its show stood when it was read. That may change while the go waits for the crew's
+// lines or for follow-ons.
 data WaitingGo {
   cue: Word,
   call: Call?,  // It's none if the cue wasn't on standby.
@@ -48,7 +49,8 @@ fn wait_and_go(production: Str, client: ClientId, cue: Word) fails ShuttingDown 
     progress =
       shared_state.change(Shared, (broker, tx) => broker.try_go(edit tx, production, client, go))
 
-    // As in the timer, the sleep lets other clients be served between the cues of a long chain.
+    // As in wait_for_deadline, the sleep lets other clients be served between the cues of a long
+    // chain.
     if progress is :done or tasks.sleep(0ms) is not :woke { return }
   }
 }
@@ -91,7 +93,7 @@ fn Broker.try_go(
       show.hear_from(client, now)  // It isn't the manager's fault that no more is being read.
       @announce(edit tx, production)
 
-      // Nothing is written to the manager until the go is answered.
+      // Nothing is written to the manager until the go is answered, so this mustn't make them slow.
       @outboxes.at_to_edit(client).count_as_one_message()
       return :postponed
     }

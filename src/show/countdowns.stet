@@ -127,7 +127,7 @@ pub fn Show.next_countdown(self) -> Countdown? {
   try firsts.values().min_by(countdown => (countdown.due, countdown.position))
 }
 
-// Ends the next countdown, if it's due. A cue that can't go stays on standby for the manager.
+// Ends the next countdown, if it's due. A cue that lacks its confirmation is held for the manager.
 pub fn Show.end_countdown(edit self, now: MonotonicTime) {
   proved require has_nobody_silent(@crew, now)
 

@@ -51,7 +51,7 @@ pub fn Show.withdraw_ready(edit self, client: ClientId, name: Word) fails Refusa
   if standby.ready.swap_remove(client) { @events.push(standby.readiness(@crew)) }
 }
 
-// The clients whose next line could stop a cue, who are the managers and whoever is ready for one.
+// The clients whose next line could stop a cue: the managers, and whoever is ready for any cue.
 pub fn Show.possible_objectors(self) -> List<ClientId> {
   claim every id, client in @crew {
     if client.role is :manager { result.has(id) }
