@@ -1,6 +1,5 @@
 // The helpers for the tests in src/scenes/, which run the real main on a simulated network and
 // clock.
-import json
 import net
 import tasks
 import server/scenarios { checkpoint, write_bytes, write_bytes_until }
@@ -17,13 +16,21 @@ const token_names = [
 
 pub fn token_for(name: Str) -> Text { "the-secret-of-{name}" }
 
+pub fn join_line(role: Str, production: Str = "tempest") -> Text {
+  "join {production} {role} {token_for("{production}/{role}")}"
+}
+
 // ## Starting the broker
 
 pub fn with_broker(scenario: fn()) { with_sheet(tempest, scenario) }
 
-// Both productions have the same sheet, so a signal that went to the wrong one would be noticed.
 pub fn with_sheet(source: [u8], scenario: fn()) {
-  tokens = token_names.map(name => "{name}:{token_for(name)}").join(",")
+  with_tokens(token_names.map(name => "{name}:{token_for(name)}").join(","), source, scenario)
+}
+
+// `tokens` is CUE_TOKENS. Both productions have the same sheet, so a signal that went to the wrong
+// one would be noticed.
+pub fn with_tokens(tokens: Str, source: [u8], scenario: fn()) {
   scenarios.run(
     main,
     settings: ["--listen", "127.0.0.1:8090", "--sheets", "sheets", "CUE_TOKENS={tokens}"],
@@ -32,20 +39,10 @@ pub fn with_sheet(source: [u8], scenario: fn()) {
   )
 }
 
-pub fn with_managers_token(token: Text, scenario: fn()) {
-  tokens = "\{{json.encode(token).replace("}", `\u007d`)}: \"tempest/manager\"}"
-  scenarios.run(
-    main,
-    settings: ["--listen", "127.0.0.1:8090", "--sheets", "sheets", "CUE_TOKENS={tokens}"],
-    files: [("sheets/tempest.json", tempest)],
-    scenario,
-  )
-}
-
 // Joins the manager and each department, on connections of those names.
 pub fn with_crew(scenario: fn()) {
   with_broker(() => {
-    for role in ["lights", "sound", "scenery", "manager"] { _ = join(role, role) }
+    for role in crew { _ = join(role, role) }
 
     scenario()
   })
@@ -68,8 +65,7 @@ pub fn exchange(connection: Str, text: Str) -> List<Text> {
 }
 
 pub fn join(connection: Str, role: Str, production: Str = "tempest") -> List<Text> {
-  token = token_for("{production}/{role}")
-  send(connection, "join {production} {role} {token}")
+  send(connection, join_line(role, production))
 }
 
 // Sends the lines, and doesn't wait for a reply.
@@ -92,6 +88,14 @@ pub fn connect() -> net.Conn {
   socket
 }
 
+// Sends a join and then the lines, in one write, and reads nothing.
+pub fn connect_as(role: Str, lines: Str = "", production: Str = "tempest") -> net.Conn {
+  socket = connect()
+  _ = Net.write(socket, "{join_line(role, production)}\n{lines}")
+  socket
+}
+
+// Reads until this many commands have got OK.
 pub fn read_replies(socket: net.Conn, count: Int) {
   var heard = List<u8>()
   while heard.utf8_lossy().count("OK\n") < count {
@@ -136,8 +140,7 @@ pub fn with_deaf_console(line_count: Size, scenario: fn(net.Conn)) {
     _ = send("manager", "jump storm\nstandby 2")
     _ = send("sound", "ready 2 1")
 
-    console = connect()
-    _ = Net.write(console, "join tempest scenery {token_for("tempest/scenery")}\nready 2 1\n")
+    console = connect_as("scenery", "ready 2 1\n")
     read_replies(console, 2)
     expect receive("manager").last() == "BOARD 2 ready=sound,scenery waiting="
     scenario(console)

@@ -1,8 +1,7 @@
 // How long a connection lasts, and what ends it.
 import server/scenarios { close, wait, write_bytes }
 import ../main {
-  connect, exchange, join, lines_until_closed, receive, send, tempest, token_for, with_broker,
-  with_sheet,
+  connect_as, exchange, join, lines_until_closed, receive, send, tempest, with_broker, with_sheet,
 }
 
 with scenarios
@@ -66,8 +65,7 @@ test "neither a long silence nor a typing mistake disconnects the crew" {
 test "a client that closes its sending side has its commands carried out and answered" {
   with_broker(() => {
     _ = join("sound", "sound")
-    manager = connect()
-    _ = Net.write(manager, "join tempest manager {token_for("tempest/manager")}\nstandby 4\ngo 4\n")
+    manager = connect_as("manager", "standby 4\ngo 4\n")
     Net.shutdown(manager)
     expect lines_until_closed(manager, Clock.monotonic())
       == ["CREW lights=0 sound=1 scenery=0", "OK", "STANDBY 4 1", "OK", "GO 4", "OK"]

@@ -3,8 +3,8 @@ import net
 import tasks
 import server/scenarios { wait, write_bytes }
 import ../main {
-  connect, join, lines_until_closed, lines_within, read_replies, receive, send, token_for,
-  with_broker, with_crew, with_deaf_console,
+  connect_as, join, lines_until_closed, lines_within, read_replies, receive, send, with_broker,
+  with_crew, with_deaf_console,
 }
 
 with scenarios
@@ -15,8 +15,7 @@ fn with_ready_console(first_lines: [Str], scenario: fn(net.Conn, MonotonicTime))
   with_broker(() => {
     _ = join("manager", "manager")
     _ = send("manager", "standby 6")
-    console = connect()
-    _ = Net.write(console, "join tempest scenery {token_for("tempest/scenery")}\n")
+    console = connect_as("scenery")
     read_replies(console, 1)
 
     sent_at = Clock.monotonic()

@@ -1,7 +1,7 @@
 // Moving the show to another scene or cue.
 import tasks
 import server/scenarios { wait }
-import ../main { confirm_cue_2, join, receive, send, with_crew }
+import ../main { confirm_cue_2, crew, join, receive, send, with_crew }
 
 with scenarios
 
@@ -94,7 +94,7 @@ test "a command that's refused is heard by nobody else, and changes nothing" {
       expect send(sender, line) == ["ERR {reason}"]
     }
 
-    for role in ["lights", "sound", "scenery", "manager"] { expect receive(role) == [] }
+    for role in crew { expect receive(role) == [] }
 
     expect send("manager", "go 1") == ["GO 1", "OK"]
   })

@@ -1,9 +1,8 @@
 // Two productions on one broker.
-import net
 import tasks
 import server/scenarios { wait }
 import ../main {
-  confirm_cue_2, connect, join, lines_within, receive, send, token_for, with_crew, with_sheet,
+  confirm_cue_2, connect_as, join, lines_within, receive, send, with_crew, with_sheet,
 }
 
 with scenarios
@@ -48,14 +47,6 @@ test "a jump leaves another production's readiness, countdowns and settings alon
   })
 }
 
-// Returns the connection of a new manager, who has sent the lines but read nothing.
-fn start_cue_1(production: Str) -> net.Conn {
-  socket = connect()
-  token = token_for("{production}/manager")
-  _ = Net.write(socket, "join {production} manager {token}\nstandby 1\ngo 1\n")
-  socket
-}
-
 test "pauses hold up their own production's follow-ons, in order, and no other's" {
   source = `{"departments": {"lights": {"x": "0"}}, "scenes": [{"name": "a", "cues": [`
     + `{"name": "1", "set": {"lights": {"x": "1"}}, "starts": {"2": 300, "4": 600}},`
@@ -64,8 +55,8 @@ test "pauses hold up their own production's follow-ons, in order, and no other's
     + `{"name": "4", "set": {"lights": {"x": "4"}}}]}]}`
   with_sheet(source, () => {
     _ = join("lights", "lights")
-    manager = start_cue_1("tempest")
-    tour_manager = start_cue_1("tour")
+    manager = connect_as("manager", "standby 1\ngo 1\n")
+    tour_manager = connect_as("manager", "standby 1\ngo 1\n", production: "tour")
     tasks.all(
       () => for _ in 0..10 {
         _ = Net.write(manager, "pause\n")

@@ -1,8 +1,9 @@
 // Who may join.
 import fake_net
+import json
 import server/scenarios { checkpoint, close, wait, write_bytes }
 import ../main {
-  connect, join, receive, send, token_for, with_broker, with_crew, with_managers_token,
+  connect, join, join_line, receive, send, tempest, token_for, with_broker, with_crew, with_tokens,
 }
 
 with scenarios
@@ -26,6 +27,12 @@ test "a connection is closed unless its first line joins a production" {
     reply = write_bytes("stranger", "{line}\n", 1s)
     expect reply.bytes() == "{answer}\n" and reply.is_closed()
   })
+}
+
+// The JSON form of CUE_TOKENS can hold any token.
+fn with_managers_token(token: Text, scenario: fn()) {
+  tokens = "\{{json.encode(token).replace("}", `\u007d`)}: \"tempest/manager\"}"
+  with_tokens(tokens, tempest, scenario)
 }
 
 test "a passphrase is admitted, but only if it matches exactly" {
@@ -107,7 +114,7 @@ test "an address that keeps guessing has to wait, but can't lock out the crew" {
 
     expect send_from(guesser, guess) == "ERR try_later\n"
     expect send_from(neighbor, guess) == "ERR bad_token\n"
-    expect send_from(guesser, "join tempest lights {token_for("tempest/lights")}") == "OK\n"
+    expect send_from(guesser, join_line("lights")) == "OK\n"
 
     wait(2s)
     expect send_from(guesser, guess) == "ERR bad_token\n"
