@@ -47,11 +47,24 @@ test "follow-ons whose delays add up to the same go in the sheet's order" {
 }
 
 const cue_count = 6
+const cue_numbers: List<Int> = List.filled_by(cue_count, cue => cue)
 
 // A cue is started by an earlier one, which `lead` picks. The first cue's plan isn't used.
 data Plan { lead: u8, delay_ms: Int where 0 <= it <= 2, lateness_us: u16 }
 
 fn lead_of(plans: [Plan], cue: Int) -> Int { Int(plans[cue].lead) % cue }
+
+// Nothing starts the first `called_by_hand` cues.
+fn planned_show(plans: [Plan], called_by_hand: Int) -> Show {
+  followers = cue_numbers.filter(cue => cue >= called_by_hand)
+  show_with(
+    cue_numbers.map(
+      lead => followers
+        .filter(cue => lead_of(plans, cue) == lead)
+        .map(cue => (cue, plans[cue].delay_ms))
+    )
+  )
+}
 
 // How long after the first cue the sheet puts this one.
 fn planned_ms(plans: [Plan], cue: Int) -> Int {
@@ -61,15 +74,7 @@ fn planned_ms(plans: [Plan], cue: Int) -> Int {
 test "however late the timer is, follow-ons keep their order and their full delays" (
   plans: [Plan; cue_count],
 ) {
-  numbers = List.filled_by(cue_count, cue => cue)
-  var show = show_with(
-    numbers.map(
-      lead => numbers
-        .filter(cue => cue > 0 and lead_of(plans, cue) == lead)
-        .map(cue => (cue, plans[cue].delay_ms))
-    )
-  )
-
+  var show = planned_show(plans, called_by_hand: 1)
   var now = Clock.monotonic(), went_at = Map<Text, MonotonicTime>()
   show.call("0", now)
   for plan in plans {
@@ -80,7 +85,7 @@ test "however late the timer is, follow-ons keep their order and their full dela
     show.end_countdown(now)
   }
 
-  expect went_at.keys() == numbers.sorted_by(cue => planned_ms(plans, cue)).map(cue => "{cue}")
+  expect went_at.keys() == cue_numbers.sorted_by(cue => planned_ms(plans, cue)).map(cue => "{cue}")
   for cue in 1..cue_count {
     gap = went_at["{cue}"] - went_at["{lead_of(plans, cue)}"]
     expect gap >= Duration.from_ms(plans[cue].delay_ms)
@@ -90,15 +95,7 @@ test "however late the timer is, follow-ons keep their order and their full dela
 // Calls cues 0 and 1, and returns the cues that go, each with how long the show had run by then.
 // The timer is late before each turn, and the show is then paused for that turn's `pauses`, if any.
 fn performance(plans: [Plan], pauses: [u32?]) -> List<(Text, Duration)> {
-  numbers = List.filled_by(cue_count, cue => cue)
-  var show = show_with(
-    numbers.map(
-      lead => numbers
-        .filter(cue => cue > 1 and lead_of(plans, cue) == lead)
-        .map(cue => (cue, plans[cue].delay_ms))
-    )
-  )
-
+  var show = planned_show(plans, called_by_hand: 2)
   var now = MonotonicTime.distant_past() + 1h, running_time = 0ms, goes = List<(Text, Duration)>()
   for cue in [Word("1"), "0"] { show.call(cue, now) }
 
