@@ -3,7 +3,7 @@
 import resource
 import socket
 
-from harness import PORT, Client, running_broker
+from harness import PORT, Client, one_scene, running_broker
 
 MAX_FILES = 128
 
@@ -21,7 +21,7 @@ def try_to_join():
 
 
 cue = {"name": "1", "confirm": True, "set": {"scenery": {"trap": "open"}}}
-sheet = {"departments": {"scenery": {"trap": "shut"}}, "scenes": [{"name": "a", "cues": [cue]}]}
+sheet = one_scene({"scenery": {"trap": "shut"}}, [cue])
 with running_broker(sheet, before_start=limit_files):
     operator = Client("scenery")
     manager = Client("manager")

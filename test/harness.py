@@ -1,12 +1,16 @@
-"""Starts the built broker, and joins clients to it."""
+"""Builds sheets, starts the built broker, and joins clients to it."""
+import collections
 import contextlib
 import ctypes
+import itertools
 import json
 import os
+import signal
 import socket
 import struct
 import subprocess
 import sys
+import time
 
 PORT = int(os.environ["PORT"])
 
@@ -20,6 +24,17 @@ def require_linux():
 def tempest():
     with open(os.path.join(os.path.dirname(__file__), "../sheets/tempest.json")) as file:
         return json.load(file)
+
+
+def one_scene(departments, cues):
+    return {"departments": departments, "scenes": [{"name": "a", "cues": cues}]}
+
+
+def chain(cues, delay=0):
+    """Has each of these cues start the next, and returns them."""
+    for lead, follower in zip(cues, cues[1:]):
+        lead["starts"] = {follower["name"]: delay}
+    return cues
 
 
 @contextlib.contextmanager
@@ -43,6 +58,30 @@ def running_broker(sheet, before_start=None):
     finally:
         server.kill()
         server.wait()
+
+
+@contextlib.contextmanager
+def stalled(server):
+    """Stops the broker's process until the block ends."""
+    server.send_signal(signal.SIGSTOP)
+    time.sleep(0.1)
+    yield
+    server.send_signal(signal.SIGCONT)
+
+
+def assignments(words):
+    return dict(word.split("=") for word in words)
+
+
+Go = collections.namedtuple("Go", "cue changes")
+
+
+def goes_in(lines):
+    """Picks out the GO lines. It takes no more lines than it needs."""
+    for line in lines:
+        if line.startswith("GO "):
+            _, cue, *changes = line.split()
+            yield Go(cue, assignments(changes))
 
 
 class Client:
@@ -76,6 +115,23 @@ class Client:
     def read_until(self, wanted):
         """Reads up to this line, and returns the lines before it."""
         return list(iter(self.read, wanted))
+
+    def read_go(self):
+        """Reads up to the next GO, and returns it."""
+        return next(goes_in(iter(self.read, None)))
+
+    def read_cues(self, count):
+        """Reads until this many cues have gone, and returns their names."""
+        return [self.read_go().cue for _ in range(count)]
+
+    def read_cues_until(self, prefix):
+        """Reads up to a line that starts with `prefix`, and returns the cues that went first."""
+        lines = itertools.takewhile(lambda line: not line.startswith(prefix), iter(self.read, None))
+        return [go.cue for go in goes_in(lines)]
+
+    def close(self):
+        self.lines.close()
+        self.socket.close()
 
     def drop_link(self):
         """Has this one socket drop whatever arrives, so that it acknowledges nothing."""

@@ -5,7 +5,7 @@ import itertools
 import threading
 import time
 
-from harness import Client, full_crew, running_broker, tempest
+from harness import Client, chain, full_crew, running_broker, tempest
 
 LIMIT = 0.3  # This allows for the other scripts, which run at the same time.
 
@@ -48,10 +48,9 @@ NUISANCES = {
 # Cue 6 starts a chain of 50 with no delays, and a status for lights is about 400 KB.
 sheet = tempest()
 sheet["departments"]["lights"].update({f"lamp-{i}": "x" * 200 for i in range(2000)})
-chain = [{"name": f"6.{i}", "set": {"scenery": {}}} for i in range(50)]
-sheet["scenes"][1]["cues"] += chain
-for lead, follower in zip(sheet["scenes"][1]["cues"][1:], chain):
-    lead["starts"] = {follower["name"]: 0}
+island = sheet["scenes"][1]["cues"]
+island += [{"name": f"6.{i}", "set": {"scenery": {}}} for i in range(50)]
+chain(island[1:])
 
 for (name, nuisance), who in itertools.product(NUISANCES.items(), ["idle", "ready", "deputy"]):
     with running_broker(sheet):

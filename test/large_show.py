@@ -4,7 +4,7 @@ import contextlib
 import random
 import time
 
-from harness import Client, running_broker
+from harness import Client, assignments, chain, running_broker
 
 DEPARTMENTS = [f"department-{i}" for i in range(10)]
 SETTINGS = [f"channel-{i}" for i in range(2000)]
@@ -20,10 +20,10 @@ cues = [
             department: {name: str(rng.randrange(256)) for name in rng.sample(SETTINGS, 20)}
             for department in rng.sample(DEPARTMENTS, 2)
         },
-        "starts": {str(number + 1): 0} if number in CHAIN[:-1] else {},
     }
     for number in range(CUES)
 ]
+chain(cues[CHAIN.start :])
 sheet = {
     "departments": {department: dict.fromkeys(SETTINGS, "0") for department in DEPARTMENTS},
     "scenes": [
@@ -40,10 +40,6 @@ def timed(what):
     print(f"{what}: {time.monotonic() - started:.3f} s")
 
 
-def assignments(words):
-    return dict(word.split("=") for word in words)
-
-
 def played(cue_count, department):
     settings = dict(sheet["departments"][department])
     for cue in cues[:cue_count]:
@@ -54,11 +50,8 @@ def played(cue_count, department):
 def expect_goes(operator, numbers):
     """Reads up to the operator's last go among these cues, and checks each one."""
     for number in numbers:
-        if operator.role in cues[number]["set"]:
-            while not (line := operator.read()).startswith("GO "):
-                pass
-            _, name, *changes = line.split()
-            assert (name, assignments(changes)) == (str(number), cues[number]["set"][operator.role])
+        if (changes := cues[number]["set"].get(operator.role)) is not None:
+            assert operator.read_go() == (str(number), changes)
 
 
 with running_broker(sheet) as server:
@@ -87,17 +80,15 @@ with running_broker(sheet) as server:
     with timed("a chain of 1,000 follow-ons"):
         manager.ask(f"standby {CHAIN[0]}")
         manager.ask(f"go {CHAIN[0]}")
-        while manager.read() != f"GO {CHAIN[-1]}":
-            pass
+        manager.read_until(f"GO {CHAIN[-1]}")
     for operator in operators:
         expect_goes(operator, CHAIN)
 
     for operator in [*operators, *heads.values()]:
-        operator.lines.close()
-        operator.socket.close()
+        operator.close()
 
     # An operator who never reads is dropped, and the manager isn't held up meanwhile.
-    stalled = Client(DEPARTMENTS[0])
+    deaf = Client(DEPARTMENTS[0])
     nobody = "CREW " + " ".join(f"{department}=0" for department in DEPARTMENTS)
     while manager.ask("status")[-1] != nobody.replace("=0", "=1", 1):
         pass
@@ -138,15 +129,12 @@ with running_broker(sheet) as server:
         assert manager.read().startswith(f"BOARD {own[0]} ready={other.role} ")
         assert manager.read() == "ERR not_ready"
     for operator in [latecomer, other]:
-        operator.lines.close()
-        operator.socket.close()
-    while manager.read() != nobody:
-        pass
+        operator.close()
+    manager.read_until(nobody)
 
     assert len(manager.ask("jump scene-0")) == CUES + 1
 
     server.terminate()
     assert manager.read() == "BYE shutting_down"
-    manager.lines.close()
-    manager.socket.close()
+    manager.close()
     assert server.wait(10) == 0

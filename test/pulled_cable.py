@@ -2,13 +2,12 @@
 """An operator whose machine stops answering, with no close, loses their ready within seconds."""
 import time
 
-from harness import Client, require_linux, running_broker
+from harness import Client, one_scene, require_linux, running_broker
 
 require_linux()
 
 cue = {"name": "1", "confirm": True, "set": {"scenery": {"trap": "open"}}}
-cues = [cue, {**cue, "name": "2"}]
-sheet = {"departments": {"scenery": {"trap": "shut"}}, "scenes": [{"name": "a", "cues": cues}]}
+sheet = one_scene({"scenery": {"trap": "shut"}}, [cue, {**cue, "name": "2"}])
 with running_broker(sheet):
     operator = Client("scenery")
     manager = Client("manager")
@@ -39,8 +38,7 @@ with running_broker(sheet):
     signaled = time.monotonic()
     time.sleep(3)
     manager.send("cancel 2")
-    while manager.read() != "BOARD 1 ready= waiting=scenery":
-        pass
+    manager.read_until("BOARD 1 ready= waiting=scenery")
     print(f"with signals, noticed after {time.monotonic() - pulled:.1f} s")
     assert time.monotonic() - signaled < 7.5
 

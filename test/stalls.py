@@ -1,19 +1,8 @@
 #!/usr/bin/env python3
 """After a stall, an unready or a pause that's behind heartbeats still comes before a cue."""
-import contextlib
-import signal
 import time
 
-from harness import full_crew, running_broker, tempest
-
-
-@contextlib.contextmanager
-def stalled(server):
-    server.send_signal(signal.SIGSTOP)
-    time.sleep(0.1)
-    yield
-    server.send_signal(signal.SIGCONT)
-
+from harness import full_crew, running_broker, stalled, tempest
 
 for count in [1, 100] * 4:
     with running_broker(tempest()) as server:

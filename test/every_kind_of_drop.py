@@ -6,7 +6,7 @@ import struct
 import termios
 import time
 
-from harness import Client, require_linux, running_broker
+from harness import Client, one_scene, require_linux, running_broker
 
 require_linux()
 
@@ -51,7 +51,7 @@ CASES = {f"{way.__name__}-{why}": (way, why) for way, why in itertools.product(W
 # Each case has a department of its own, with a short cue and a wide one.
 cues = [{"name": name, "set": {name: {}}} for name in CASES]
 cues += [{"name": f"{name}-wide", "set": {name: SETTINGS}} for name in CASES]
-sheet = {"departments": dict.fromkeys(CASES, SETTINGS), "scenes": [{"name": "a", "cues": cues}]}
+sheet = one_scene(dict.fromkeys(CASES, SETTINGS), cues)
 
 with running_broker(sheet):
     manager = Client("manager")

@@ -1,5 +1,5 @@
 #!/usr/bin/env python3
-"""A console that has been dropped doesn't get the go that was still waiting for it."""
+"""A console that's dropped as silent gets its goodbye if it's reading, and never a late go."""
 import contextlib
 import time
 
