@@ -12,7 +12,8 @@ pub data Client {
   endings_passed: Int,
 }
 
-pub type Crew = Map<ClientId, Client>
+// Every change to a show copies its crew. The clients are frozen so that they aren't copied too.
+pub type Crew = Map<ClientId, Frozen<Client>>
 
 // How many operators each department has.
 pub fn headcount(crew: Crew, plan: Sheet) -> Event {

@@ -258,7 +258,7 @@ pub fn Show.join(edit self, client: ClientId, role: Role) fails Refusal {
     fail Refusal.no_such_department
   }
 
-  @crew[client] = Client { role, endings_passed: @endings.count }
+  @crew[client] = Frozen.of(Client { role, endings_passed: @endings.count })
   if role is :operator(_) { @events.push(clients.headcount(@crew, @sheet)) }
 }
 
@@ -278,7 +278,7 @@ pub fn Show.leave(edit self, client: ClientId) {
 pub fn Show.set_heartbeat(edit self, client: ClientId, limit: Duration, now: MonotonicTime) {
   proved require @crew.has(client), not is_silent(@crew, client, now)
 
-  @crew[client].heartbeat = Heartbeat { limit, last_heard: now }
+  @crew[client].edit_value(sender => sender.heartbeat = Heartbeat { limit, last_heard: now })
 }
 
 // Starts the client's time again, if it has a heartbeat.
@@ -291,8 +291,8 @@ pub fn Show.hear_from(edit self, client: ClientId, now: MonotonicTime) {
     none => heartbeat_of(@crew, client) is none
   }
 
-  edit sender = @crew.get(client) else return
-  if edit sender.heartbeat is some(heartbeat) { heartbeat.last_heard = now }
+  Heartbeat { limit, .. } = @crew.get(client)?.heartbeat else return
+  @crew[client].edit_value(sender => sender.heartbeat = Heartbeat { limit, last_heard: now })
 }
 
 // ## Calling cues

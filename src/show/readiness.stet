@@ -34,7 +34,8 @@ pub fn Show.mark_ready(edit self, client: ClientId, name: Word, call: Call?) fai
 
   // Signals arrive in order, so whoever has read this number has been told of the earlier endings.
   if call is not none {
-    @crew[client].endings_passed = max(@crew[client].endings_passed, standby.endings_before)
+    passed = max(@crew[client].endings_passed, standby.endings_before)
+    @crew[client].edit_value(sender => sender.endings_passed = passed)
   }
 
   if standby.ready.add(client) { @events.push(standby.readiness(@crew)) }
