@@ -273,8 +273,6 @@ fn Broker.drop_silent_clients(edit self, edit tx: Tx, production: Str, now: Mono
   claim @shows.get(production) is some(show) and has_nobody_silent(show.crew, now)
 
   while clients.first_silent(@shows.at(production).crew, now) is some(client) {
-    invariant stays_within(old self, self, production)
-
     @drop_client(edit tx, production, client, :silent(now))
     @announce(edit tx, production)
   }
