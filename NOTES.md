@@ -40,7 +40,7 @@
 
 ### Starting, joining and stopping
 - Sheets and tokens are read once, at startup. Files that start with a dot or don't end in .json are ignored.
-- A client has 60 seconds from connecting to join, or it's closed with no message. Once it has joined, a line that isn't a command gets an error and leaves the connection open. A heartbeat's MS is written in digits alone, with no sign.
+- A client that doesn't join in time is closed with no message. Once it has joined, a line that isn't a command gets an error and leaves the connection open. A heartbeat's MS is written in digits alone, with no sign.
 - A public address gets 30 wrong tokens and then one every 2 seconds, with `try_later` in between. A token of 16 bytes or more is always checked, so guessing can't lock out the crew. Private addresses aren't limited.
 - A full broker turns newcomers away, and nobody who has joined loses their place.
 - A shutdown begins when the broker notices the signal. A cue that's due just as a stalled broker continues may go first, for all of its departments.
